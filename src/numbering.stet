@@ -1,0 +1,103 @@
+// Page numbers, and the bundle that hands them out. Only this module can number a page.
+
+// Page 12 has the suffix 0, page 12A has 1, and page 12AA has 27.
+pub data PageNumber { base: Size, suffix: Size = 0 }
+
+pub fn PageNumber.is_before(self, other: PageNumber) -> Bool {
+  @base < other.base or (@base == other.base and @suffix < other.suffix)
+}
+
+PageNumber is Shown {
+  fn text(self) -> Text {
+    var letters = "", left: Int = @suffix
+    while left > 0 {
+      letters.insert(0, "{Char(u8((left - 1) % 26) + 'A')}")
+      left = (left - 1) / 26
+    }
+
+    "{@base}{letters}"
+  }
+}
+
+// The lines on one page, without its heading.
+pub type Page = List<Text>
+pub type Pages = List<Page> where it.size >= 1
+
+// What a run of pages is. A gap is the sheet that stands where a missing document belongs.
+pub type Part = index(edition: Int) | argument(edition: Int) | document(id: Text) | gap(id: Text)
+
+pub data Content { part: Part, title: Text, pages: Pages }
+
+// Content with its place in the bundle. Its pages run 12, 13, 14, or else 12A, 12B, 12C.
+pub data Section { content: Content, first: PageNumber }
+
+pub fn Section.size(self) -> Int { @content.pages.size }
+
+// The number that's printed on this section's page, where its own first page is 1.
+pub fn Section.number_of(self, page: Int) -> PageNumber {
+  require 1 <= page <= @size()
+
+  if @first.suffix == 0 {
+    PageNumber { base: @first.base + page - 1 }
+  } else {
+    PageNumber { base: @first.base, suffix: @first.suffix + page - 1 }
+  }
+}
+
+pub fn Section.last(self) -> PageNumber { @number_of(@size()) }
+
+// Whether all of this section's numbers come before `number`.
+fn Section.ends_before(self, number: PageNumber) -> Bool {
+  if @first.suffix == 0 {
+    end = @first.base + @size() - 1
+    end < number.base or (end == number.base and number.suffix > 0)
+  } else {
+    @first.base < number.base
+      or (@first.base == number.base and @first.suffix + @size() <= number.suffix)
+  }
+}
+
+pub type Bundle { pub readonly sections: List<Section> = [] }
+  claim every later in 0..@sections.size {
+    every earlier in 0..later { @sections[earlier].ends_before(@sections[later].first) }
+  }
+
+pub fn Bundle.new() -> Bundle {
+  claim result.sections.is_empty()
+
+  Bundle {}
+}
+
+// No two pages have the same number, and the numbers rise from front to back.
+pub proof fn numbers_rise(bundle: Bundle, a: Int, a_page: Int, b: Int, b_page: Int) {
+  require 0 <= a <= b < bundle.sections.size, a < b or a_page < b_page
+  require 1 <= a_page <= bundle.sections[a].size(), 1 <= b_page <= bundle.sections[b].size()
+  claim bundle.sections[a].number_of(a_page).is_before(bundle.sections[b].number_of(b_page))
+}
+
+pub fn Bundle.position_of(self, part: Part) -> Size? {
+  @sections.find_where(section => section.content.part == part)
+}
+
+pub fn Bundle.has(self, part: Part) -> Bool {
+  claim result == any section in @sections { section.content.part == part }
+
+  @position_of(part) is not none
+}
+
+pub fn Bundle.find(self, part: Part) -> read Section? {
+  claim (result is not none) == @has(part)
+  claim if result is some(section) { section.content.part == part and @sections.has(section) }
+
+  @sections[try @position_of(part)]
+}
+
+// Adds pages at the back, with the next plain numbers. This is for a bundle that hasn't been sent.
+pub fn Bundle.append(edit self, take content: Content) {
+  claim @sections.size == (old @sections).size + 1
+  claim @sections[..@sections.size - 1] == old @sections
+  claim @sections[@sections.size - 1].content == old content
+
+  base = if @sections.last() is some(section) { section.last().base + 1 } else { 1 }
+  @sections.push(Section { content, first: PageNumber { base } })
+}
