@@ -1,0 +1,120 @@
+// The case file, case.json: an appeal's argument and its documents, checked as they're read.
+import json { Json }
+import time
+
+// Control characters are refused, since a form feed would add a page that nobody had numbered.
+type Prose = Text where is_printable(it), "can't have a control character, apart from a line break"
+
+type Title = Text
+  where not it.is_blank() and is_printable(it) and not it.has('\n'), "must be one line of text"
+
+type Id = Text where is_id(it), "must be lower-case letters, digits, - or _"
+type LineCount = Int where it >= 1
+pub type PageInDocument = Int where it >= 1
+
+fn is_printable(text: Str) -> Bool {
+  text.char_list().all(c => c == '\n' or not c is '\u{0}'..='\u{1f}' | '\u{7f}'..='\u{9f}')
+}
+
+fn is_id(text: Str) -> Bool {
+  not text.is_empty() and text.bytes.all(b => b is 'a'..='z' | '0'..='9' | '-' | '_')
+}
+
+pub data Appeal {
+  title: Title,
+  lines_per_page: LineCount = 48,
+  argument: Paragraphs,
+  documents: List<Document>,
+}
+
+type Paragraphs = List<Prose> where it.size >= 1, "can't be empty"
+
+pub data Document {
+  id: Id,
+  title: Title,
+  kind: Kind,
+  date: time.Date? = none,
+  // This has no default, so that nobody makes a document optional by forgetting it.
+  essential: Bool,
+  // Each item begins a new page, and runs on for as many as it needs.
+  text: Paragraphs,
+  stand_in: Script = Script {},
+}
+
+pub type Kind = letter | statement | form
+
+// How the stand-in converter treats a document.
+pub data Script {
+  seconds: Delay = 0s,  // how long each attempt takes
+  crashes: Size = 0,    // how many attempts crash, before one ends as `ending` says
+  ending: Ending = :converts,
+}
+
+type Delay = time.Seconds where it >= 0s, "can't be negative"
+pub type Ending = converts | rejects | hangs
+
+pub Appeal is Json
+
+pub type Piece = words(Text) | citation(Citation)
+
+// A citation of a whole document, or of some of its own pages, which count from 1.
+pub data Citation { id: Text, pages: Range? = none }
+pub data Range { from: PageInDocument, to: PageInDocument } where from <= to
+
+// An appeal whose ids are all different, and whose argument cites only those.
+pub type Case { pub readonly appeal: Appeal, pub readonly paragraphs: List<List<Piece>> }
+
+pub data Invalid { why: Text }
+
+pub fn parse(source: [u8]) -> Case {
+  Case.of(json.decode_strict<Appeal>(source) catch e { fail Invalid { why: "{e}" } })
+}
+
+pub fn Case.of(take appeal: Appeal) -> Case {
+  var ids = Set<Text>()
+  for document in appeal.documents {
+    if not ids.add(document.id) {
+      fail Invalid { why: "two documents have the id {document.id}" }
+    }
+  }
+
+  var paragraphs = List<List<Piece>>()
+  for at, paragraph in appeal.argument {
+    paragraphs.push(split_paragraph(paragraph, ids) catch e {
+      fail Invalid { why: "paragraph {at + 1} of the argument {e.why}" }
+    })
+  }
+
+  Case { appeal, paragraphs }
+}
+
+fn split_paragraph(paragraph: Str, ids: Set<Text>) -> List<Piece> {
+  var pieces = List<Piece>(), rest = paragraph
+  loop {
+    (words, opened) = rest.cut('{')
+    if words.has('}') { fail Invalid { why: "has a } that nothing opened" } }
+    if not words.is_empty() { pieces.push(:words(words)) }
+
+    (inside, closed) = (opened else return pieces).cut('}')
+    rest = closed else fail Invalid { why: "has a \{ that is never closed" }
+    citation = parse_citation(inside) else fail Invalid {
+      why: "has \{{inside}}, but a citation looks like \{id}, \{id:2} or \{id:2-4}",
+    }
+
+    if not ids.has(citation.id) {
+      fail Invalid { why: "cites {citation.id}, but no document has that id" }
+    }
+
+    pieces.push(:citation(citation))
+  }
+}
+
+fn parse_citation(text: Str) -> Citation? {
+  (id, pages) = text.cut(':')
+  if not is_id(id) { return none }
+
+  (first, last) = (pages else return Citation { id }).cut('-')
+  from = try PageInDocument.of(try first.parse_digits(10))
+  to = try PageInDocument.of(try (last else first).parse_digits(10))
+  if from <= to { Citation { id, pages: Range { from, to } } } else { none }
+}

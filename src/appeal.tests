@@ -1,0 +1,54 @@
+const letter = `{"id":"gp","title":"GP letter","kind":"letter","essential":true,"text":["Dear"]}`
+
+fn source(paragraph: Str, documents: Str = letter) -> Text {
+  "\{\"title\":\"Appeal\",\"argument\":[{json.quote(paragraph)}],\"documents\":[{documents}]}"
+}
+
+fn refusal(text: Str) -> Text {
+  _ = parse(text) catch e { return e.why }
+  "accepted"
+}
+
+test "a paragraph is split into words and citations" {
+  expected: List<Piece> = [
+    :words("See "),
+    :citation(Citation { id: "gp" }),
+    :words(" [2013], "),
+    :citation(Citation { id: "gp", pages: Range { from: 2, to: 2 } }),
+    :citation(Citation { id: "gp", pages: Range { from: 2, to: 14 } }),
+  ]
+  expect parse(source(`See {gp} [2013], {gp:2}{gp:2-14}`)).paragraphs == [expected]
+}
+
+test "a citation that can't be followed is refused" {
+  expect refusal(source(`{pg}`))
+    == "paragraph 1 of the argument cites pg, but no document has that id"
+  expect refusal(source(`{gp`)) == `paragraph 1 of the argument has a { that is never closed`
+  expect refusal(source(`gp}`)) == `paragraph 1 of the argument has a } that nothing opened`
+
+  inside =
+    each("", "gp:", "gp:0", "gp:3-2", "gp:1-", "gp:+1", "gp:99999999999999999999", " gp", "\{gp")
+  expect refusal(source("\{{inside}}")).contains("but a citation looks like")
+}
+
+test "a document that is described wrongly is refused" {
+  expect refusal(source("x", "{letter},{letter}")) == "two documents have the id gp"
+
+  (right, wrong, message) = each(
+    (`"essential":true,`, "", "essential"),
+    (`"essential"`, `"esential":true,"essential"`, "esential"),
+    ("Dear", `De\far`, "control character"),
+    ("GP letter", `GP\nletter`, "one line"),
+    (`"gp"`, `"g p"`, "lower-case"),
+    (`["Dear"]`, "[]", "can't be empty"),
+    (`"text"`, `"stand_in":{"seconds":-1},"text"`, "can't be negative"),
+  )
+  expect refusal(source("x", letter.replace(right, wrong))).contains(message)
+}
+
+test "a damaged case file is read or refused, and never panics" (position: u16, new_byte: u8?) {
+  var damaged = source(`See {gp} and {gp:1-2}.`).into_bytes()
+  at = Int(position) % damaged.size
+  if new_byte is some(byte) { damaged[at] = byte } else { damaged.truncate(at) }
+  _ = parse(damaged) catch _ { return }
+}
