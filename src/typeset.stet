@@ -1,0 +1,52 @@
+// Sets plain text into lines and pages, and prints a bundle.
+import unicode
+import unicode/wrapping
+import ./numbering { Bundle, Page, Pages, Section }
+
+pub const line_width = 72
+
+// Wraps text behind a label, such as a paragraph's number, and indents the later lines to match.
+// A word is never split, so neither is a page number.
+pub fn wrap(text: Str, label: Str = "") -> List<Text> {
+  label_width = unicode.display_width(label)
+  room = F64(line_width - label_width)
+  var lines = wrapping.at_spaces(text, room, word => F64(unicode.display_width(word)))
+  if lines.is_empty() { lines.push("") }
+  for at, edit line in lines {
+    indent: Text = if at == 0 { label } else { " ".repeat(label_width) }
+    line = (indent + line).trim_end()
+  }
+
+  lines
+}
+
+// Splits lines into pages, and adds blank ones if there would be fewer than `at_least`.
+pub fn paginate(lines: [Text], lines_per_page: Int, at_least: Int = 1) -> Pages {
+  require lines_per_page >= 1 and at_least >= 1
+  claim result.size >= at_least
+
+  var pages = List<Page>()
+  for chunk in lines.chunks(lines_per_page) { pages.push(copy chunk) }
+  while pages.size < at_least { pages.push(["[This page is blank.]"]) }
+  pages
+}
+
+// The whole bundle, with a form feed between pages.
+pub fn print_bundle(bundle: Bundle) -> Text {
+  var printed = ""
+  for section in bundle.sections {
+    for at, page in section.content.pages {
+      if not printed.is_empty() { printed.add("\u{c}") }
+      printed.add("{heading(section, at + 1)}\n{"-".repeat(line_width)}\n")
+      for line in page { printed.add("{line}\n") }
+    }
+  }
+
+  printed
+}
+
+// This reads nothing but the section, so a page that was sent prints the same in every edition.
+fn heading(section: Section, page: Int) -> Text {
+  right = "  ({page} of {section.size()})  Page {section.number_of(page)}"
+  unicode.fit(section.content.title, line_width - right.size, "...") + right
+}

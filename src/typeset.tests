@@ -1,0 +1,31 @@
+import ./numbering { Content }
+
+test "text wraps at 72 columns, under its label" {
+  line = "abcdefgh ".repeat(7) + "12345"
+  expect wrap("{line} next\n\nlast", "10. ") == ["10. {line}", "    next", "", "    last"]
+  expect wrap("{line}6", "10. ").size == 2
+  expect wrap("", "1. ") == ["1."]
+}
+
+test "pages hold every line, in order" (lines: List<Text>, height: u8) {
+  if lines.is_empty() { return }
+  pages = paginate(lines, Int(height) + 1)
+  expect pages.flat_map(page => page) == lines
+  expect pages.size == lines.size.ceil_div(Int(height) + 1)
+}
+
+test "pages that were set aside and aren't needed say that they're blank" {
+  expect paginate(["a"], 5, at_least: 2) == [["a"], ["[This page is blank.]"]]
+}
+
+test "each page is headed by its title and its number" {
+  var bundle = Bundle.new()
+  bundle.append(Content { part: :index(1), title: "Index", pages: [["a", "b"]] })
+  bundle.append(Content { part: :document("d"), title: "Long".repeat(30), pages: [["c"], ["d"]] })
+  rule = "-".repeat(72)
+  expect print_bundle(bundle).split('\u{c}').map(page => "{page}") == [
+    "Index{" ".repeat(49)}  (1 of 1)  Page 1\n{rule}\na\nb\n",
+    "{"Long".repeat(12)}Lon...  (1 of 2)  Page 2\n{rule}\nc\n",
+    "{"Long".repeat(12)}Lon...  (2 of 2)  Page 3\n{rule}\nd\n",
+  ]
+}
