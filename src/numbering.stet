@@ -3,10 +3,6 @@
 // Page 12 has the suffix 0, page 12A has 1, and page 12AA has 27.
 pub data PageNumber { base: Size, suffix: Size = 0 }
 
-pub fn PageNumber.is_before(self, other: PageNumber) -> Bool {
-  @base < other.base or (@base == other.base and @suffix < other.suffix)
-}
-
 PageNumber is Shown {
   fn text(self) -> Text {
     var letters = "", left: Int = @suffix
@@ -33,9 +29,23 @@ pub data Section { content: Content, first: PageNumber }
 
 pub fn Section.size(self) -> Int { @content.pages.size }
 
+// The two halves of a page's number, for claims.
+pub spec fn Section.base_of(self, page: Int) -> Int {
+  if @first.suffix == 0 { @first.base + page - 1 } else { @first.base }
+}
+
+pub spec fn Section.suffix_of(self, page: Int) -> Int {
+  if @first.suffix == 0 { 0 } else { @first.suffix + page - 1 }
+}
+
+pub spec fn Section.is_numbered(self, page: Int, number: PageNumber) -> Bool {
+  number.base == @base_of(page) and number.suffix == @suffix_of(page)
+}
+
 // The number that's printed on this section's page, where its own first page is 1.
 pub fn Section.number_of(self, page: Int) -> PageNumber {
   require 1 <= page <= @size()
+  claim @is_numbered(page, result)
 
   if @first.suffix == 0 {
     PageNumber { base: @first.base + page - 1 }
@@ -72,7 +82,13 @@ pub fn Bundle.new() -> Bundle {
 pub proof fn numbers_rise(bundle: Bundle, a: Int, a_page: Int, b: Int, b_page: Int) {
   require 0 <= a <= b < bundle.sections.size, a < b or a_page < b_page
   require 1 <= a_page <= bundle.sections[a].size(), 1 <= b_page <= bundle.sections[b].size()
-  claim bundle.sections[a].number_of(a_page).is_before(bundle.sections[b].number_of(b_page))
+
+  spec front = bundle.sections[a]
+  spec back = bundle.sections[b]
+  claim front.base_of(a_page) <= back.base_of(b_page)
+  claim if front.base_of(a_page) == back.base_of(b_page) {
+    front.suffix_of(a_page) < back.suffix_of(b_page)
+  }
 }
 
 pub fn Bundle.position_of(self, part: Part) -> Size? {
