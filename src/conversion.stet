@@ -1,0 +1,63 @@
+// Sends documents to the converters, many at once, and collects what has come back by a cutoff.
+import backoff
+import tasks
+import ./appeal { Document }
+import ./numbering { Pages }
+
+const max_attempts = 3
+
+pub port Converter {
+  // `attempt` counts from 1. A crash may not happen again, but a rejection would.
+  convert(document: Document, lines_per_page: Int, attempt: Int) within forever
+    -> converted(Pages) | crashed | rejected
+}
+
+pub table Failure | reason: Str {
+  rejected        | "the converter rejected it"
+  crashed         | "the converter crashed on every attempt"
+  unfinished      | "its conversion hadn't finished when time ran out"
+  not_started     | "no converter was free before time ran out"
+}
+
+pub type Outcome = converted(Pages) | failed(Failure)
+
+// Returns each document's outcome, in the order given, within `time_allowed`. Essential documents
+// get the converters first, so that exhibits which hang can't keep them waiting.
+pub fn convert_all(
+  documents: [Document],
+  lines_per_page: Int,
+  converters: Int,
+  time_allowed: Duration,
+  report: concurrent fn(Document, Outcome),
+) -> List<Outcome> {
+  var jobs = List.filled_by(documents.size, at => Job { at })
+  jobs.sort_by(job => not documents[job.at].essential)
+
+  // A job that's cut short says so in its own outcome.
+  _ = tasks.within(time_allowed, () => tasks.each(edit jobs, max_tasks: converters, (_, job) => {
+    if not tasks.is_canceled() { job.outcome = convert(documents[job.at], lines_per_page) }
+    report(documents[job.at], job.outcome)
+  }))
+
+  jobs.sort_by(job => job.at)
+  jobs.map(job => job.outcome)
+}
+
+data Job { at: Int, outcome: Outcome = :failed(:not_started) }
+
+fn convert(document: Document, lines_per_page: Int) -> Outcome {
+  for attempt in 1..=max_attempts {
+    if attempt > 1 and tasks.sleep(backoff.delay_after(attempt - 1, 100ms, 1s)) is not :woke {
+      return :failed(:unfinished)
+    }
+
+    match Converter.convert(document, lines_per_page, attempt) {
+      :converted(pages) => return :converted(pages)
+      :rejected => return :failed(:rejected)
+      :crashed | :malformed => {}
+      :timed_out | :canceled => return :failed(:unfinished)
+    }
+  }
+
+  :failed(:crashed)
+}
