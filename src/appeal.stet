@@ -41,6 +41,11 @@ pub data Document {
   stand_in: Script = Script {},
 }
 
+// What the bundle calls this document.
+pub fn Document.label(self) -> Text {
+  if @date is some(date) { "{@title} ({@kind.name}, {date})" } else { "{@title} ({@kind.name})" }
+}
+
 pub type Kind = letter | statement | form
 
 // How the stand-in converter treats a document.

@@ -17,6 +17,10 @@ fn Plan.lay_out(self, index: Pages, argument: Pages) -> Bundle {
   bundle
 }
 
+// The bundle with an empty page each for its index and its argument. It has the right exhibits, but
+// not yet the right numbers.
+pub fn Plan.rough_bundle(self) -> Bundle { @lay_out([[]], [[]]) }
+
 // Writes the index and the argument again and again, until they're the ones that were numbered.
 // A round only lengthens them if the last one put more digits in some number, so there are few.
 pub fn settle(plan: Plan) -> Settled {
