@@ -69,6 +69,16 @@ pub data Range { from: PageInDocument, to: PageInDocument } where from <= to
 // An appeal whose ids are all different, and whose argument cites only those.
 pub type Case { pub readonly appeal: Appeal, pub readonly paragraphs: List<List<Piece>> }
 
+// The numbers of the paragraphs that cite a document.
+pub fn Case.paragraphs_citing(self, id: Str) -> List<Int> {
+  var numbers = List<Int>()
+  for at, paragraph in @paragraphs {
+    if paragraph.any(piece => piece is :citation(cited) and cited.id == id) { numbers.push(at + 1) }
+  }
+
+  numbers
+}
+
 pub data Invalid { why: Text }
 
 pub fn parse(source: [u8]) -> Case {

@@ -5,7 +5,11 @@ import ./references
 import ./typeset
 
 pub fn index_pages(case: Case, bundle: Bundle, edition: Int) -> Pages {
-  pages_for(:index(edition), case, bundle, title_block(case, "INDEX") + index_entries(bundle))
+  entries = List.filled_by(bundle.sections.size, at => {
+    ("{references.whole(bundle, at)}", bundle.sections[at].content.title)
+  })
+
+  pages_for(:index(edition), case, bundle, title_block(case, "INDEX") + typeset.columns(entries))
 }
 
 // Every citation has to have a reference in this bundle.
@@ -18,18 +22,6 @@ pub fn argument_pages(case: Case, bundle: Bundle, edition: Int) -> Pages {
   }
 
   pages_for(:argument(edition), case, bundle, lines)
-}
-
-// One entry for each section, in the order of their pages.
-pub fn index_entries(bundle: Bundle) -> List<Text> {
-  spans = List.filled_by(bundle.sections.size, at => "{references.whole(bundle, at)}")
-  width = spans.map(span => span.size).max() else return []
-  var lines = List<Text>()
-  for at, section in bundle.sections {
-    lines.append(typeset.wrap(section.content.title, label: spans[at].pad_end(width + 2)))
-  }
-
-  lines
 }
 
 fn title_block(case: Case, name: Str) -> List<Text> {

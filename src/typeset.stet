@@ -20,6 +20,12 @@ pub fn wrap(text: Str, label: Str = "") -> List<Text> {
   lines
 }
 
+// Sets rows of a label and a text, with the texts lined up behind the widest label.
+pub fn columns(rows: [(Text, Text)]) -> List<Text> {
+  width = rows.map(((label, _)) => label.size).max() else return []
+  rows.flat_map(((label, text)) => wrap(text, label: label.pad_end(width + 2)))
+}
+
 // Splits lines into pages, and adds blank ones if there would be fewer than `at_least`.
 pub fn paginate(lines: [Text], lines_per_page: Int, at_least: Int = 1) -> Pages {
   require lines_per_page >= 1 and at_least >= 1

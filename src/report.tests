@@ -1,0 +1,47 @@
+import ./appeal { Appeal, Document }
+
+fn example() -> Case {
+  documents = ["decision", "gp", "diary"].map(id => {
+    Document { id, title: id, kind: :letter, essential: false, text: ["words"] }
+  })
+
+  Case.of(Appeal { title: "Appeal", argument: [`{gp}`, `{decision}`, `{gp:2}`], documents })
+}
+
+test "the filing list marks each gap, says why, and says where it's cited" {
+  var outcomes = Map<Text, Outcome>()
+  outcomes["decision"] = :converted([["a"], ["b"]])
+  outcomes["gp"] = :failed(:rejected)
+  outcomes["diary"] = :failed(:unfinished)
+  :ready(settled) = verdict.decide(example(), outcomes) else panic("it isn't ready")
+  expect filing_list(example(), settled, outcomes) == """
+    Appeal
+    READY: 6 pages, 2 gaps. The numbers settled in 2 rounds.
+
+    Filing list
+    1    Index
+    2    Argument
+    3-4  decision (letter)
+    5    GAP: gp (letter)
+    6    GAP: diary (letter)
+
+    Gaps
+    5  gp: the converter rejected it. It's cited in paragraphs 1, 3.
+    6  diary: its conversion hadn't finished when time ran out.
+
+    """
+}
+
+test "the explanation gives every problem" {
+  expect explanation(example(), [
+    :essential_missing("gp", :crashed),
+    :no_such_page(2, "decision", 3, 1),
+  ]) == """
+    Appeal
+    NOT READY: there is no bundle to file.
+
+    - gp is essential, but the converter crashed on every attempt.
+    - Paragraph 2 cites page 3 of decision, which has 1 page.
+
+    """
+}
