@@ -21,7 +21,7 @@ pub table Failure | reason: Str {
 
 pub type Outcome = converted(Pages) | failed(Failure)
 
-// Returns each document's outcome, in the order given, within `time_allowed`. Essential documents
+// Returns each document's outcome by its id, within `time_allowed`. Essential documents
 // get the converters first, so that exhibits which hang can't keep them waiting.
 pub fn convert_all(
   documents: [Document],
@@ -29,7 +29,7 @@ pub fn convert_all(
   converters: Int,
   time_allowed: Duration,
   report: concurrent fn(Document, Outcome),
-) -> List<Outcome> {
+) -> Map<Text, Outcome> {
   var jobs = List.filled_by(documents.size, at => Job { at })
   jobs.sort_by(job => not documents[job.at].essential)
 
@@ -39,8 +39,7 @@ pub fn convert_all(
     report(documents[job.at], job.outcome)
   }))
 
-  jobs.sort_by(job => job.at)
-  jobs.map(job => job.outcome)
+  Map.of(jobs, job => (documents[job.at].id, job.outcome))
 }
 
 data Job { at: Int, outcome: Outcome = :failed(:not_started) }

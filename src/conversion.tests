@@ -10,15 +10,15 @@ fn document(id: Str, stand_in: Script, essential: Bool = false) -> Document {
 
 fn converted(id: Str) -> Outcome { :converted([[id]]) }
 
-// Returns the outcomes, and how long they took.
+// Returns the outcomes in the documents' order, and how long they took.
 fn run(documents: [Document], converters: Int, allowed: Duration) -> (List<Outcome>, Duration) {
   sim.set_max_delay(0ms)
   start = Clock.monotonic()
   outcomes = convert_all(documents, 48, converters, allowed, (_, _) => {})
-  (outcomes, Clock.monotonic() - start)
+  (documents.map(document => outcomes[document.id]), Clock.monotonic() - start)
 }
 
-test "documents convert at the same time, and keep their order" {
+test "documents convert at the same time" {
   documents = [
     document("a", Script { seconds: 3s }),
     document("b", Script { seconds: 1s }),
@@ -73,7 +73,5 @@ test "lost and late replies can't put one document's pages in another's place" {
   documents = ["a", "b", "c"].map(id => document(id, Script { seconds: 1s, crashes: 1 }))
   outcomes = simulate(() => convert_all(documents, 48, 2, 5s, (_, _) => {}))
   expect outcomes.size == 3
-  for at, outcome in outcomes {
-    expect outcome is :failed(_) or outcome == converted(documents[at].id)
-  }
+  for id, outcome in outcomes { expect outcome is :failed(_) or outcome == converted(id) }
 }
