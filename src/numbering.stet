@@ -117,3 +117,22 @@ pub fn Bundle.append(edit self, take content: Content) {
   base = if @sections.last() is some(section) { section.last().base + 1 } else { 1 }
   @sections.push(Section { content, first: PageNumber { base } })
 }
+
+// Adds pages behind the section at `after`, with suffixed numbers, and renumbers nothing. If other
+// suffixed pages are there already, these go behind them, since no number is left in between.
+pub fn Bundle.insert(edit self, after: Int, take content: Content) {
+  require 0 <= after < @sections.size
+  claim any at in after + 1..@sections.size {
+    @sections[..at] + @sections[at + 1..] == old @sections
+      and @sections[at].content == old content
+      and @sections[at].first.suffix > 0
+  }
+
+  var at = after + 1
+  while at < @sections.size and @sections[at].first.base == @sections[at - 1].last().base {
+    at += 1
+  }
+
+  last = @sections[at - 1].last()
+  @sections.insert(at, Section { content, first: PageNumber { ..last, suffix: last.suffix + 1 } })
+}

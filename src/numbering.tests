@@ -25,3 +25,13 @@ test "pages are numbered from 1 without a break" {
   expect bundle.find(:document("c"))?.number_of(2) == PageNumber { base: 5 }
   expect bundle.find(:gap("c")) is none
 }
+
+test "inserted pages take the next free suffixes" {
+  var bundle = Bundle.new()
+  for (id, pages) in [("a", 2), ("b", 1)] { bundle.append(exhibit(id, pages)) }
+  bundle.insert(1, exhibit("back", 1))
+  bundle.insert(0, exhibit("x", 25))
+  bundle.insert(0, exhibit("y", 3))
+  bundle.insert(1, exhibit("z", 1))
+  expect numbers(bundle) == "a:1-2 x:2A-2Y y:2Z-2AB z:2AC-2AC b:3-3 back:3A-3A"
+}
