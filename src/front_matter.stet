@@ -1,20 +1,42 @@
 // The index and the argument. Both print page numbers, so both are written from a numbered bundle.
 import ./appeal { Case, Piece }
-import ./numbering { Bundle, Pages, Part }
+import ./numbering { Bundle, Content, Pages, Part }
 import ./references
 import ./typeset
 
+// One entry for each section, in the order of their pages.
 pub fn index_pages(case: Case, bundle: Bundle, edition: Int) -> Pages {
   entries = List.filled_by(bundle.sections.size, at => {
-    ("{references.whole(bundle, at)}", bundle.sections[at].content.title)
+    ("{references.whole(bundle, at)}", index_entry(bundle, bundle.sections[at].content))
   })
 
-  pages_for(:index(edition), case, bundle, title_block(case, "INDEX") + typeset.columns(entries))
+  pages_for(
+    :index(edition),
+    case,
+    bundle,
+    title_block(case, "INDEX", edition) + typeset.columns(entries),
+  )
+}
+
+// Sent pages stay in the bundle, so the index says which of them later pages have overtaken.
+fn index_entry(bundle: Bundle, content: Content) -> Text {
+  newest = match content.part {
+    :index(_) => bundle.sections.find_last_where(section => section.content.part is :index(_))
+    :argument(_) => bundle.sections.find_last_where(section => section.content.part is :argument(_))
+    :gap(id) => bundle.position_of(:document(id))
+    :document(_) => none
+  }
+
+  if newest is some(at) and bundle.sections[at].content.part != content.part {
+    "{content.title}. Replaced by {references.whole(bundle, at).in_words()}."
+  } else {
+    content.title
+  }
 }
 
 // Every citation has to have a reference in this bundle.
 pub fn argument_pages(case: Case, bundle: Bundle, edition: Int) -> Pages {
-  var lines = title_block(case, "ARGUMENT")
+  var lines = title_block(case, "ARGUMENT", edition)
   for at, paragraph in case.paragraphs {
     if at > 0 { lines.push("") }
     text = paragraph.map(piece => in_words(piece, bundle)).join("")
@@ -24,8 +46,14 @@ pub fn argument_pages(case: Case, bundle: Bundle, edition: Int) -> Pages {
   pages_for(:argument(edition), case, bundle, lines)
 }
 
-fn title_block(case: Case, name: Str) -> List<Text> {
-  typeset.wrap(case.appeal.title) + typeset.wrap(name) + [""]
+fn title_block(case: Case, name: Str, edition: Int) -> List<Text> {
+  heading: Text = if edition == 1 {
+    name
+  } else {
+    "{name}, EDITION {edition}, in place of any earlier one"
+  }
+
+  typeset.wrap(case.appeal.title) + [heading, ""]
 }
 
 fn in_words(piece: Piece, bundle: Bundle) -> Text {

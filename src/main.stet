@@ -53,12 +53,13 @@ fn build(path: Path, options: Build) -> u8 {
     )
   }
 
-  (exit_code, text) = match verdict.decide(case, outcomes) {
+  (exit_code, text) = match verdict.decide(case, none, outcomes) {
     :ready(settled) => {
-      filing_list = report.filing_list(case, settled, outcomes)
-      folder.save_ready(typeset.print_bundle(settled.bundle), filing_list)
+      filing_list = report.filing_list(case, none, settled, outcomes)
+      folder.save_ready(typeset.print_bundle(settled.edition.bundle), filing_list)
       (u8(0), filing_list)
     }
+    :nothing_new(_) => panic("nothing can be sent yet")
     :not_ready(problems) => {
       explanation = report.explanation(case, problems)
       folder.save_not_ready(explanation)

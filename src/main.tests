@@ -45,7 +45,7 @@ test "an exhibit that hangs is a marked gap by the deadline" with scenarios {
         Appeal
         READY: 7 pages, 1 gap. The numbers settled in 2 rounds.
 
-        Filing list
+        Filing list for edition 1
         1    Index
         2    Argument
         3-4  decision (form)

@@ -1,31 +1,68 @@
 // What the clinic reads at the deadline: the filing list, or why there isn't one.
 import ./appeal { Case }
 import ./conversion { Outcome }
+import ./numbering { Bundle }
+import ./planning { Edition }
 import ./references
 import ./settling { Settled }
 import ./typeset
 import ./verdict { Problem }
 
-pub fn filing_list(case: Case, settled: Settled, outcomes: Map<Text, Outcome>) -> Text {
-  bundle = settled.bundle
-  var to_file = List<(Text, Text)>(), gaps = List<(Text, Text)>()
+// Lists the pages that this edition adds to `sent`, and every gap that's still open.
+pub fn filing_list(
+  case: Case,
+  sent: Edition?,
+  settled: Settled,
+  outcomes: Map<Text, Outcome>,
+) -> Text {
+  bundle = settled.edition.bundle
+  var to_file = List<(Text, Text)>(), pages = 0
   for at, section in bundle.sections {
-    span = "{references.whole(bundle, at)}"
-    to_file.push((span, section.content.title))
-    if section.content.part is :gap(id) { gaps.push((span, gap_note(id, case, outcomes))) }
+    if sent is some(last) and last.bundle.has(section.content.part) { continue }
+    to_file.push(("{references.whole(bundle, at)}", section.content.title))
+    pages += section.size()
   }
 
-  pages = bundle.sections.sum(section => section.size())
-  summary = "READY: {pages.with_noun("page", "pages")}, {gaps.size.with_noun("gap", "gaps")}. "
-    + "The numbers settled in {settled.rounds} rounds."
-  var lines = typeset.wrap(case.appeal.title) + typeset.wrap(summary)
-  lines += ["", "Filing list"] + typeset.columns(to_file)
-  if not gaps.is_empty() { lines += ["", "Gaps"] + typeset.columns(gaps) }
+  gaps = open_gaps(case, bundle, outcomes)
+  counts = "{pages.with_noun("page", "pages")}{if sent is none { "" } else { " to insert" }}, "
+    + gaps.size.with_noun("gap", "gaps")
+  summary = "READY: {counts}. The numbers settled in {settled.rounds} rounds."
+  heading = "Filing list for edition {settled.edition.number}"
+  join(case, summary, [heading] + typeset.columns(to_file) + gap_list(gaps))
+}
+
+pub fn nothing_new(case: Case, sent: Edition, outcomes: Map<Text, Outcome>) -> Text {
+  gaps = gap_list(open_gaps(case, sent.bundle, outcomes))
+  join(
+    case,
+    "NOTHING NEW: there are no pages to file.",
+    ["Edition {sent.number} still stands."] + gaps,
+  )
+}
+
+fn join(case: Case, summary: Str, details: [Text]) -> Text {
+  lines = typeset.wrap(case.appeal.title) + typeset.wrap(summary) + [""] + details
   lines.join("\n") + "\n"
 }
 
+fn open_gaps(case: Case, bundle: Bundle, outcomes: Map<Text, Outcome>) -> List<(Text, Text)> {
+  var gaps = List<(Text, Text)>()
+  for at, section in bundle.sections {
+    if section.content.part is :gap(id) and not bundle.has(:document(id)) {
+      gaps.push(("{references.whole(bundle, at)}", gap_note(id, case, outcomes)))
+    }
+  }
+
+  gaps
+}
+
+fn gap_list(gaps: [(Text, Text)]) -> List<Text> {
+  if gaps.is_empty() { [] } else { ["", "Gaps"] + typeset.columns(gaps) }
+}
+
 fn gap_note(id: Str, case: Case, outcomes: Map<Text, Outcome>) -> Text {
-  some(:failed(failure)) = outcomes.get(id) else panic("only a failure leaves a gap")
+  outcome = outcomes.get(id) else return "{id}: it's no longer in the case file."
+  :failed(failure) = outcome else panic("only a failure leaves a gap")
   citing = case.paragraphs_citing(id).map(number => "{number}")
   cited = match citing.size {
     0 => ""
@@ -37,14 +74,16 @@ fn gap_note(id: Str, case: Case, outcomes: Map<Text, Outcome>) -> Text {
 }
 
 pub fn explanation(case: Case, problems: [Problem]) -> Text {
-  var lines = typeset.wrap(case.appeal.title) + ["NOT READY: there is no bundle to file.", ""]
-  for problem in problems { lines += typeset.wrap(in_words(problem), label: "- ") }
-  lines.join("\n") + "\n"
+  reasons = problems.flat_map(problem => typeset.wrap(in_words(problem), label: "- "))
+  join(case, "NOT READY: there is no bundle to file.", reasons)
 }
 
 fn in_words(problem: Problem) -> Text {
   match problem {
     :essential_missing(id, failure) => "{id} is essential, but {failure.reason}."
+    :changed_after_sending(id) =>
+      "{id} has changed since it was sent. Put it back, and add the new version under another id."
+    :removed_after_sending(id) => "{id} has been sent, so it has to stay in the case file."
     :no_such_page(paragraph, id, cited, size) => "Paragraph {paragraph} cites page {cited} of {id}, which has {size.with_noun("page", "pages")}."
   }
 }

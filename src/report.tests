@@ -13,12 +13,12 @@ test "the filing list marks each gap, says why, and says where it's cited" {
   outcomes["decision"] = :converted([["a"], ["b"]])
   outcomes["gp"] = :failed(:rejected)
   outcomes["diary"] = :failed(:unfinished)
-  :ready(settled) = verdict.decide(example(), outcomes) else panic("it isn't ready")
-  expect filing_list(example(), settled, outcomes) == """
+  :ready(settled) = verdict.decide(example(), none, outcomes) else panic("it isn't ready")
+  expect filing_list(example(), none, settled, outcomes) == """
     Appeal
     READY: 6 pages, 2 gaps. The numbers settled in 2 rounds.
 
-    Filing list
+    Filing list for edition 1
     1    Index
     2    Argument
     3-4  decision (letter)

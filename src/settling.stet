@@ -1,36 +1,59 @@
 // Settles the page numbers. The index and the argument come before the pages that they cite, so
 // their lengths move those numbers, and longer numbers can lengthen them in turn.
-import ./appeal { Case }
 import ./front_matter { argument_pages, index_pages }
-import ./numbering { Bundle, Content, Pages }
+import ./numbering { Bundle, Content, Pages, Part }
+import ./planning { Edition, Plan }
 
-// All that goes into a bundle, apart from its index and its argument.
-pub data Plan { case: Case, exhibits: List<Content> }
+pub data Settled { edition: Edition, rounds: Int }
 
-pub data Settled { bundle: Bundle, rounds: Int }
+fn lay_out(plan: Plan, index: Pages, argument: Pages) -> Bundle {
+  var bundle = copy plan.sent
+  mark = if plan.edition == 1 { "" } else { ", edition {plan.edition}" }
+  new_index = Content { part: :index(plan.edition), title: "Index{mark}", pages: index }
+  place(edit bundle, plan, new_index, follows: :index(1))
+  if plan.has_argument {
+    new_argument = Content {
+      part: :argument(plan.edition),
+      title: "Argument{mark}",
+      pages: argument,
+    }
 
-fn Plan.lay_out(self, index: Pages, argument: Pages) -> Bundle {
-  var bundle = Bundle.new()
-  bundle.append(Content { part: :index(1), title: "Index", pages: index })
-  bundle.append(Content { part: :argument(1), title: "Argument", pages: argument })
-  for exhibit in @exhibits { bundle.append(exhibit) }
+    place(edit bundle, plan, new_argument, follows: :argument(1))
+  }
+
+  for exhibit in plan.exhibits { place(edit bundle, plan, exhibit.content, exhibit.follows) }
   bundle
 }
 
-// The bundle with an empty page each for its index and its argument. It has the right exhibits, but
+fn place(edit bundle: Bundle, plan: Plan, content: Content, follows: Part) {
+  if plan.sent.sections.is_empty() { return bundle.append(content) }
+  bundle.insert(bundle.position_of(follows) else panic("it follows a part that's there"), content)
+}
+
+// The bundle with an empty page each for its new index and argument. It has the right exhibits, but
 // not yet the right numbers.
-pub fn Plan.rough_bundle(self) -> Bundle { @lay_out([[]], [[]]) }
+pub fn rough_bundle(plan: Plan) -> Bundle { lay_out(plan, [[]], [[]]) }
 
 // Writes the index and the argument again and again, until they're the ones that were numbered.
-// A round only lengthens them if the last one put more digits in some number, so there are few.
+// A round only lengthens them if the last one made some number longer, so there are few.
 pub fn settle(plan: Plan) -> Settled {
   var index: Pages = [[]], argument: Pages = [[]], rounds = 0
   loop {
     rounds += 1
-    bundle = plan.lay_out(index, argument)
-    new_index = index_pages(plan.case, bundle, 1)
-    new_argument = argument_pages(plan.case, bundle, 1)
-    if new_index == index and new_argument == argument { return Settled { bundle, rounds } }
+    bundle = lay_out(plan, index, argument)
+    new_index = index_pages(plan.case, bundle, plan.edition)
+    new_argument = if plan.has_argument {
+      argument_pages(plan.case, bundle, plan.edition)
+    } else {
+      argument
+    }
+
+    if new_index == index and new_argument == argument {
+      return Settled {
+        edition: Edition { number: plan.edition, appeal: plan.case.appeal, bundle },
+        rounds,
+      }
+    }
 
     index = new_index
     argument = new_argument

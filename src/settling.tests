@@ -1,28 +1,35 @@
-import ./appeal { Appeal, Document }
-import ./numbering { Part }
+import ./appeal { Appeal, Case, Document }
+import ./conversion { Outcome }
 
-// A plan with one-letter documents of these sizes.
+// A first edition with documents of these sizes.
 fn plan(paragraph: Str, sizes: [(Str, Int)], lines_per_page: Int) -> Plan {
   documents = sizes.map(((id, _)) => {
     Document { id, title: id, kind: :letter, essential: true, text: ["words"] }
   })
 
-  Plan {
-    case: Case.of(Appeal { title: "Appeal", lines_per_page, argument: [paragraph], documents }),
-    exhibits: sizes.map(((id, size)) => {
-      Content { part: :document(id), title: id, pages: List.filled_by(size, _ => ["words"]) }
-    }),
-  }
+  outcomes = Map.of(sizes, ((id, size)) => {
+    ("{id}", Outcome.converted(List.filled_by(size, _ => ["words"])))
+  })
+
+  Plan(
+    Case.of(Appeal { title: "Appeal", lines_per_page, argument: [paragraph], documents }),
+    none,
+    outcomes,
+  )
 }
 
 fn pages_of(settled: Settled, part: Part) -> Pages {
-  (settled.bundle.find(part) else panic("no such part")).content.pages
+  (settled.edition.bundle.find(part) else panic("no such part")).content.pages
 }
 
 test "the index lists every section, and the argument cites the bundle's numbers" {
   settled = settle(plan(`See {a} and {b:2}.`, [("a", 3), ("b", 7)], 48))
-  expect pages_of(settled, :index(1))
-    == [["Appeal", "INDEX", "", "1     Index", "2     Argument", "3-5   a", "6-12  b"]]
+  expect pages_of(settled, :index(1)) == [
+    [
+      "Appeal", "INDEX", "", "1     Index", "2     Argument", "3-5   a (letter)",
+      "6-12  b (letter)",
+    ],
+  ]
   expect pages_of(settled, :argument(1))
     == [["Appeal", "ARGUMENT", "", "1. See pages 3-5 and page 7."]]
   expect settled.rounds == 2
@@ -32,8 +39,10 @@ test "a longer index moves a citation to page 10, which lengthens the argument, 
   // With "page 9", this paragraph exactly fills the last line of the argument's first page.
   filler = "x".repeat(62)
   settled = settle(plan("{filler} \{b}", [("a", 6), ("b", 1)], 4))
-  expect pages_of(settled, :index(1))
-    == [["Appeal", "INDEX", "", "1-2   Index"], ["3-4   Argument", "5-10  a", "11    b"]]
+  expect pages_of(settled, :index(1)) == [
+    ["Appeal", "INDEX", "", "1-2   Index"],
+    ["3-4   Argument", "5-10  a (letter)", "11    b (letter)"],
+  ]
   expect pages_of(settled, :argument(1))
     == [["Appeal", "ARGUMENT", "", "1. {filler} page"], ["   11"]]
   expect settled.rounds == 4

@@ -1,49 +1,55 @@
 // Decides whether a bundle can be filed, from whatever the converters returned in time.
 import ./appeal { Case, Document }
 import ./conversion { Failure, Outcome }
-import ./numbering { Bundle, Content }
+import ./numbering { Bundle }
+import ./planning { Edition, Plan, outcome_of }
 import ./references
-import ./settling { Plan, Settled }
+import ./settling { Settled }
 
-pub type Verdict = ready(Settled) | not_ready(List<Problem>)
+pub type Verdict = ready(Settled) | nothing_new(Edition) | not_ready(List<Problem>)
 
 pub type Problem =
   | essential_missing(id: Text, Failure)
   | no_such_page(paragraph: Int, id: Text, cited: Int, size: Int)
+  | changed_after_sending(id: Text)
+  | removed_after_sending(id: Text)
 
-// `outcomes` has an entry for each document's id.
-pub fn decide(case: Case, outcomes: Map<Text, Outcome>) -> Verdict {
-  plan = Plan { case, exhibits: case.appeal.documents.map(document => exhibit(document, outcomes)) }
-  problems = missing_essentials(case, outcomes) + broken_citations(case, plan.rough_bundle())
-  if problems.is_empty() { :ready(settling.settle(plan)) } else { :not_ready(problems) }
+// `sent` is the last edition that was sent, and `outcomes` has an entry for each unsent document.
+pub fn decide(case: Case, sent: Edition?, outcomes: Map<Text, Outcome>) -> Verdict {
+  plan = Plan(case, sent, outcomes)
+  var problems = missing_essentials(case, plan.sent, outcomes)
+  if sent is some(last) { problems += altered_documents(case, last) }
+  problems += broken_citations(case, settling.rough_bundle(plan))
+
+  if not problems.is_empty() { return :not_ready(problems) }
+  if sent is some(last) and plan.adds_nothing() { return :nothing_new(last) }
+  :ready(settling.settle(plan))
 }
 
-fn outcome_of(document: Document, outcomes: Map<Text, Outcome>) -> read Outcome {
-  outcomes.get(document.id) else panic("the document went to the converters")
-}
-
-// A document's pages, or else the sheet that marks its gap.
-fn exhibit(document: Document, outcomes: Map<Text, Outcome>) -> Content {
-  match outcome_of(document, outcomes) {
-    :converted(pages) => Content { part: :document(document.id), title: document.label(), pages }
-    :failed(_) => Content {
-      part: :gap(document.id),
-      title: "GAP: {document.label()}",
-      pages: [["This document was missing when this page was numbered. See the index."]],
-    }
-  }
-}
-
-fn missing_essentials(case: Case, outcomes: Map<Text, Outcome>) -> List<Problem> {
+fn missing_essentials(case: Case, sent: Bundle, outcomes: Map<Text, Outcome>) -> List<Problem> {
   var problems = List<Problem>()
   for document in case.appeal.documents {
-    if document.essential and outcome_of(document, outcomes) is :failed(failure) {
+    if not document.essential or sent.has(:document(document.id)) { continue }
+    if outcome_of(document, outcomes) is :failed(failure) {
       problems.push(:essential_missing(document.id, failure))
     }
   }
 
   problems
 }
+
+// If such an edit were ignored, a citation of the new text would point to the old.
+fn altered_documents(case: Case, sent: Edition) -> List<Problem> {
+  sent.appeal.documents.filter_map(was => {
+    if not sent.bundle.has(:document(was.id)) { return none }
+    now = case.appeal.documents.first_where(document => document.id == was.id)
+      else return Problem.removed_after_sending(was.id)
+
+    if prints_the_same(was, now) { none } else { Problem.changed_after_sending(was.id) }
+  })
+}
+
+fn prints_the_same(a: Document, b: Document) -> Bool { a.label() == b.label() and a.text == b.text }
 
 fn broken_citations(case: Case, bundle: Bundle) -> List<Problem> {
   var problems = List<Problem>()

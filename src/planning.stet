@@ -1,0 +1,81 @@
+// Works out what an edition adds to the pages that have been sent, and where that goes.
+import ./appeal { Appeal, Case, Document }
+import ./conversion { Outcome }
+import ./numbering { Bundle, Content, Part }
+
+// The whole bundle as it stands after one filing, and the case file that it was made from.
+pub data Edition { number: EditionNumber, appeal: Appeal, bundle: Bundle }
+type EditionNumber = Int where it >= 1
+
+// A document or a gap sheet, and the part that it follows.
+pub data Exhibit { content: Content, follows: Part }
+
+// All that goes into an edition, apart from the pages of its index and its argument.
+pub data Plan {
+  case: Case,
+  edition: EditionNumber,
+  sent: Bundle,  // This is empty for the first edition.
+  has_argument: Bool,
+  exhibits: List<Exhibit>,
+}
+
+// The documents that have to be converted. Those that have been sent keep the pages that they had.
+pub fn unsent_documents(case: Case, sent: Edition?) -> List<Document> {
+  case.appeal.documents.filter(document => {
+    not (sent is some(last) and last.bundle.has(:document(document.id)))
+  })
+}
+
+// `outcomes` has an entry for each of the unsent documents.
+pub fn Plan.new(case: Case, sent: Edition?, outcomes: Map<Text, Outcome>) -> Plan {
+  last = sent else {
+    exhibits = new_exhibits(case, Bundle.new(), outcomes)
+    return Plan { case, edition: 1, sent: Bundle.new(), has_argument: true, exhibits }
+  }
+
+  // The argument is issued again if it was reworded, or if a gap that it cites has been filled.
+  exhibits = new_exhibits(case, last.bundle, outcomes)
+  has_argument = case.appeal.argument != last.appeal.argument or exhibits.any(exhibit => {
+    exhibit.content.part is :document(id) and not case.paragraphs_citing(id).is_empty()
+  })
+
+  Plan { case, edition: last.number + 1, sent: last.bundle, has_argument, exhibits }
+}
+
+pub fn Plan.adds_nothing(self) -> Bool { @exhibits.is_empty() and not @has_argument }
+
+pub fn outcome_of(document: Document, outcomes: Map<Text, Outcome>) -> read Outcome {
+  outcomes.get(document.id) else panic("an unsent document goes to the converters")
+}
+
+// A document goes behind its own gap sheet, or else behind the one before it in the case file.
+fn new_exhibits(case: Case, sent: Bundle, outcomes: Map<Text, Outcome>) -> List<Exhibit> {
+  var exhibits = List<Exhibit>(), previous = Part.argument(1)
+  for document in case.appeal.documents {
+    if sent.has(:document(document.id)) {
+      previous = :document(document.id)
+      continue
+    }
+
+    if sent.has(:gap(document.id)) { previous = :gap(document.id) }
+    content = content_of(document, outcome_of(document, outcomes))
+    if not sent.has(content.part) {
+      exhibits.push(Exhibit { content, follows: previous })
+      previous = content.part
+    }
+  }
+
+  exhibits
+}
+
+// A document's pages, or else the sheet that marks its gap.
+fn content_of(document: Document, outcome: Outcome) -> Content {
+  match outcome {
+    :converted(pages) => Content { part: :document(document.id), title: document.label(), pages }
+    :failed(_) => Content {
+      part: :gap(document.id),
+      title: "GAP: {document.label()}",
+      pages: [["This document was missing when this page was sent. See the latest index."]],
+    }
+  }
+}
