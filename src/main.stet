@@ -1,4 +1,5 @@
 // bundle build FOLDER --deadline WHEN [--converters N]
+// bundle send FOLDER
 import cli
 import error
 import io
@@ -8,9 +9,10 @@ import ./appeal { Document }
 import ./case_folder
 import ./conversion { Converter, Outcome }
 import ./deadline
+import ./planning
 import ./report
+import ./sending
 import ./stand_in { StandIn }
-import ./typeset
 import ./verdict
 
 // Converts and numbers a benefits appeal's documents. FOLDER holds its case.json.
@@ -18,6 +20,7 @@ data Options { command: Command }
 
 type Command =
   | build(folder: cli.File, Build)  // make a draft bundle, or say why it isn't ready
+  | send(folder: cli.File)          // fix the draft's pages for good, for filing
 
 data Build {
   deadline: Text,               // filing time, such as 90s or 2027-03-01T16:00:00Z
@@ -43,9 +46,10 @@ fn build(path: Path, options: Build) -> u8 {
 
   folder = case_folder.open(path)
   case = folder.read_case()
+  sent = folder.last_sent()
   outcomes = with Converter = StandIn {} {
     conversion.convert_all(
-      case.appeal.documents,
+      planning.unsent_documents(case, sent),
       case.appeal.lines_per_page,
       options.converters else tasks.unlimited,
       deadline.time_for_converters(time_left) - (Clock.monotonic() - start),
@@ -53,16 +57,20 @@ fn build(path: Path, options: Build) -> u8 {
     )
   }
 
-  (exit_code, text) = match verdict.decide(case, none, outcomes) {
+  (exit_code, text) = match verdict.decide(case, sent, outcomes) {
     :ready(settled) => {
-      filing_list = report.filing_list(case, none, settled, outcomes)
-      folder.save_ready(typeset.print_bundle(settled.edition.bundle), filing_list)
+      filing_list = report.filing_list(case, sent, settled, outcomes)
+      folder.save_ready(settled.edition, filing_list)
       (u8(0), filing_list)
     }
-    :nothing_new(_) => panic("nothing can be sent yet")
+    :nothing_new(last) => {
+      explanation = report.nothing_new(case, last, outcomes)
+      folder.save_explanation(explanation)
+      (u8(0), explanation)
+    }
     :not_ready(problems) => {
       explanation = report.explanation(case, problems)
-      folder.save_not_ready(explanation)
+      folder.save_explanation(explanation)
       (exit_not_ready, explanation)
     }
   }
@@ -83,9 +91,38 @@ fn show_progress(document: Document, outcome: Outcome) {
   })
 }
 
+fn send(path: Path) -> u8 {
+  folder = case_folder.open(path)
+  case = folder.read_case()
+  sent = folder.last_sent()
+  draft = folder.ready_draft() else {
+    if sent is some(last) and last.appeal == case.appeal and not folder.has_draft() {
+      folder.sync()
+      return announce_sent(last.number)
+    }
+
+    return io.report(exit_not_ready, "bundle: not sent: no draft is ready")
+  }
+
+  if sending.refusal(case.appeal, sent, draft) is some(refusal) {
+    return io.report(exit_not_ready, "bundle: not sent: {refusal.message}, so build it again")
+  }
+
+  folder.mark_sent(draft)
+  announce_sent(draft.edition.number)
+}
+
+fn announce_sent(edition: Int) -> u8 {
+  io.write_stdout(
+    "Edition {edition} is fixed. File a copy of sent-{edition}, and leave that folder where it is.\n"
+  )
+  0
+}
+
 fn run(command: Command) -> u8 {
   match command {
     :build(folder, options) => build(folder.path(), options)
+    :send(folder) => send(folder.path())
   }
 }
 

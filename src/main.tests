@@ -1,6 +1,7 @@
 // These tests run the real main on a simulated machine.
 import server/scenarios {
-  CommandResult, check_all_or_nothing, check_concurrent, read_file, run_command, write_file,
+  CommandResult, check_all_or_nothing, check_concurrent, read_file, remove_file, run_command,
+  write_file,
 }
 
 const build_command = "build case --deadline 10s"
@@ -34,6 +35,17 @@ fn with_case(source: Str, scene: fn()) {
 fn trouble(message: Str) -> CommandResult {
   CommandResult { exit_code: 2, stderr: "bundle: {message}\n" }
 }
+
+fn not_sent(message: Str) -> CommandResult {
+  CommandResult { exit_code: 1, stderr: "bundle: not sent: {message}\n" }
+}
+
+fn build_and_send() {
+  expect run_command(build_command).exit_code == 0
+  expect run_command("send case").exit_code == 0
+}
+
+fn text_of(path: Str) -> Text { read_file(path) else panic("there's no such file") }
 
 test "an exhibit that hangs is a marked gap by the deadline" with scenarios {
   with_case(usual_case(hangs), () => {
@@ -74,9 +86,10 @@ test "without an essential document there's an explanation, and no bundle" with 
     result = run_command(build_command)
     expect result.exit_code == 1
     expect result.stdout.ends_with("\n- gp is essential, but the converter rejected it.\n")
-    expect read_file("case/draft/not-ready.txt") == result.stdout
+    expect read_file("case/draft/nothing-to-file.txt") == result.stdout
     expect read_file("case/draft/bundle.txt") is none
     expect read_file("case/draft/filing-list.txt") is none
+    expect run_command("send case") == not_sent("no draft is ready")
   })
 }
 
@@ -108,8 +121,117 @@ test "whatever fails, the draft is the old one or the new one" with scenarios {
   })
 }
 
+test "a document that comes after sending is filed as suffixed pages" with scenarios {
+  with_case(usual_case(hangs), () => {
+    build_and_send()
+    write_file("case/case.json", usual_case(`"crashes":2`))
+    expect run_command(build_command) == CommandResult {
+      stdout: """
+        Appeal
+        READY: 4 pages to insert, 0 gaps. The numbers settled in 2 rounds.
+
+        Filing list for edition 2
+        1A     Index, edition 2
+        2A     Argument, edition 2
+        5A-5B  gp (form)
+
+        """,
+      stderr: "gp: 2 pages\n",
+    }
+
+    for _ in 0..2 {
+      expect run_command("send case") == CommandResult {
+        stdout: "Edition 2 is fixed. File a copy of sent-2, and leave that folder where it is.\n",
+      }
+    }
+
+    expect text_of("case/sent-2/bundle.txt").contains("1. See page 5B and page 7.\n")
+    expect run_command(build_command) == CommandResult {
+      stdout: "Appeal\nNOTHING NEW: there are no pages to file.\n\nEdition 2 still stands.\n",
+    }
+
+    expect run_command("send case") == not_sent("no draft is ready")
+  })
+}
+
+test "a gap stays on the list, even once it has left the case file" with scenarios {
+  with_case(case_file("None.", [document("gp", "dear", stand_in: hangs)]), () => {
+    build_and_send()
+    write_file("case/case.json", case_file("None.", []))
+    expect run_command(build_command).stdout
+      .ends_with("Gaps\n3  gp: it's no longer in the case file.\n")
+  })
+}
+
+test "a draft that's out of date, or has been tampered with, isn't sent" with scenarios {
+  with_case(usual_case(hangs), () => {
+    build_and_send()
+    write_file("case/case.json", usual_case(""))
+    expect run_command("send case") == not_sent("no draft is ready")
+    expect run_command(build_command).exit_code == 0
+
+    out_of_step = "the draft doesn't follow on from what was last sent"
+    (file, was, now, message) = each(
+      ("case.json", "doctor", "nurse", "case.json has changed since the draft was built"),
+      ("draft/bundle.txt", "Page 5B", "Page 6", "draft/bundle.txt has been edited"),
+      ("draft/edition.json", `"number":2`, `"number":3`, out_of_step),
+      ("sent-1/edition.json", `[["monday"]`, `[["sunday"]`, out_of_step),
+      (
+        "draft/edition.json",
+        `{"document":"decision"}`,
+        `{"gap":"decision"}`,
+        "the draft lacks an essential document",
+      ),
+    )
+    write_file("case/" + file, text_of("case/" + file).replace(was, now))
+    expect run_command("send case") == not_sent("{message}, so build it again")
+  })
+}
+
+test "a sent record that's damaged or missing stops a build, and renumbers nothing" with scenarios {
+  with_case(usual_case(""), () => {
+    build_and_send()
+    record = "case/sent-1/edition.json"
+    match each(0..4) {
+      0 => remove_file(record)
+      1 => write_file(record, "\{")
+      2 => write_file(record, text_of(record).replace(`"base":5`, `"base":4`))
+      else => write_file(record, text_of(record).replace(`"number":1`, `"number":2`))
+    }
+
+    result = run_command(build_command)
+    expect result.exit_code == 2 and result.stderr.contains("sent-1")
+    expect read_file("case/draft/bundle.txt") is none
+  })
+}
+
+test "whatever fails, a draft is sent whole or not at all" with scenarios {
+  with_case(usual_case(hangs), () => {
+    build_and_send()
+    write_file("case/case.json", usual_case(""))
+    expect run_command(build_command).exit_code == 0
+    check_all_or_nothing("send case")
+  })
+}
+
 test "two builds at once act as if one ran after the other" with scenarios {
   with_case(usual_case(`"seconds":5`), () => {
     check_concurrent(build_command, "build case --deadline 4s", busy: ["is busy"])
+  })
+}
+
+// A paused build's deadline still draws near, so this one has time to spare.
+table Concurrent | arguments: Str {
+  build          | "build case --deadline 1m"
+  send           | "send case"
+}
+
+test "building and sending at once act as if one ran after the other" (
+  first: Concurrent,
+  second: Concurrent,
+) with scenarios {
+  with_case(usual_case(`"seconds":5`), () => {
+    expect run_command("build case --deadline 4s").stdout.contains("GAP: gp")
+    check_concurrent(first.arguments, second.arguments, busy: ["is busy"])
   })
 }

@@ -1,7 +1,10 @@
 // Page numbers, and the bundle that hands them out. Only this module can number a page.
+import json { Json }
 
 // Page 12 has the suffix 0, page 12A has 1, and page 12AA has 27.
 pub data PageNumber { base: Size, suffix: Size = 0 }
+
+pub PageNumber is Json
 
 PageNumber is Shown {
   fn text(self) -> Text {
@@ -68,9 +71,12 @@ fn Section.ends_before(self, number: PageNumber) -> Bool {
 }
 
 pub type Bundle { pub readonly sections: List<Section> = [] }
+  // allow(slow-guard): A bundle has a section for each document, and it's read once in a run.
   claim every later in 0..@sections.size {
     every earlier in 0..later { @sections[earlier].ends_before(@sections[later].first) }
   }
+
+pub Bundle is Json
 
 pub fn Bundle.new() -> Bundle {
   claim result.sections.is_empty()
@@ -135,4 +141,10 @@ pub fn Bundle.insert(edit self, after: Int, take content: Content) {
 
   last = @sections[at - 1].last()
   @sections.insert(at, Section { content, first: PageNumber { ..last, suffix: last.suffix + 1 } })
+}
+
+// Every sent page is still there, with its number and its words, and any other page has a suffix.
+pub spec fn Bundle.only_adds_to(self, sent: Bundle) -> Bool {
+  (every section in sent.sections { @sections.has(section) })
+    and every section in @sections { section.first.suffix > 0 or sent.sections.has(section) }
 }

@@ -1,4 +1,5 @@
 // Works out what an edition adds to the pages that have been sent, and where that goes.
+import json { Json }
 import ./appeal { Appeal, Case, Document }
 import ./conversion { Outcome }
 import ./numbering { Bundle, Content, Part }
@@ -6,6 +7,8 @@ import ./numbering { Bundle, Content, Part }
 // The whole bundle as it stands after one filing, and the case file that it was made from.
 pub data Edition { number: EditionNumber, appeal: Appeal, bundle: Bundle }
 type EditionNumber = Int where it >= 1
+
+pub Edition is Json { is_saved = true }
 
 // A document or a gap sheet, and the part that it follows.
 pub data Exhibit { content: Content, follows: Part }
