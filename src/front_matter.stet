@@ -28,7 +28,7 @@ fn index_entry(bundle: Bundle, content: Content) -> Text {
   }
 
   if newest is some(at) and bundle.sections[at].content.part != content.part {
-    "{content.title}. Replaced by {references.whole(bundle, at).in_words()}."
+    "{content.title}. Replaced by {typeset.unbroken(references.whole(bundle, at).in_words())}."
   } else {
     content.title
   }
@@ -61,7 +61,7 @@ fn in_words(piece: Piece, bundle: Bundle) -> Text {
     :words(words) => words
     :citation(citation) => {
       reference = references.refer(bundle, citation) else panic("citations are checked first")
-      reference.in_words()
+      typeset.unbroken(reference.in_words())
     }
   }
 }

@@ -44,6 +44,6 @@ test "a longer index moves a citation to page 10, which lengthens the argument, 
     ["3-4   Argument", "5-10  a (letter)", "11    b (letter)"],
   ]
   expect pages_of(settled, :argument(1))
-    == [["Appeal", "ARGUMENT", "", "1. {filler} page"], ["   11"]]
+    == [["Appeal", "ARGUMENT", "", "1. {filler}"], ["   page 11"]]
   expect settled.rounds == 4
 }

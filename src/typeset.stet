@@ -5,8 +5,13 @@ import ./numbering { Bundle, Page, Pages, Section }
 
 pub const line_width = 72
 
+const no_break_space = "\u{a0}"
+
+// Marks text that `wrap` has to keep on one line.
+pub fn unbroken(text: Str) -> Text { text.replace(" ", no_break_space) }
+
 // Wraps text behind a label, such as a paragraph's number, and indents the later lines to match.
-// A word is never split, so neither is a page number.
+// A word is never split.
 pub fn wrap(text: Str, label: Str = "") -> List<Text> {
   label_width = unicode.display_width(label)
   room = F64(line_width - label_width)
@@ -14,7 +19,7 @@ pub fn wrap(text: Str, label: Str = "") -> List<Text> {
   if lines.is_empty() { lines.push("") }
   for at, edit line in lines {
     indent: Text = if at == 0 { label } else { " ".repeat(label_width) }
-    line = (indent + line).trim_end()
+    line = (indent + line).replace(no_break_space, " ").trim_end()
   }
 
   lines
