@@ -5,8 +5,8 @@ import error
 import io
 import system
 import tasks
-import ./appeal { Document }
-import ./case_folder
+import ./appeal { Case, Document }
+import ./case_folder { CaseFolder }
 import ./conversion { Converter, Outcome }
 import ./deadline
 import ./planning
@@ -47,15 +47,19 @@ fn build(path: Path, options: Build) -> u8 {
   folder = case_folder.open(path)
   case = folder.read_case()
   sent = folder.last_sent()
-  outcomes = with Converter = StandIn {} {
+  var outcomes = drafted_outcomes(folder, case)
+  waiting = planning.unsent_documents(case, sent).filter(document => not outcomes.has(document.id))
+  new_outcomes = with Converter = StandIn {} {
     conversion.convert_all(
-      planning.unsent_documents(case, sent),
+      waiting,
       case.appeal.lines_per_page,
       options.converters else tasks.unlimited,
       deadline.time_for_converters(time_left) - (Clock.monotonic() - start),
       (document, outcome) => show_progress(document, outcome),
     )
   }
+
+  for id, outcome in take new_outcomes { outcomes[id] = outcome }
 
   (exit_code, text) = match verdict.decide(case, sent, outcomes) {
     :ready(settled) => {
@@ -82,6 +86,16 @@ fn build(path: Path, options: Build) -> u8 {
 
   io.write_stdout(text)
   exit_code
+}
+
+// A draft that can't be read mustn't stop the build that replaces it.
+fn drafted_outcomes(folder: CaseFolder, case: Case) -> Map<Text, Outcome> {
+  draft = folder.ready_draft() catch e {
+    io.print_error("bundle: not using the last draft: {e}")
+    return Map()
+  }
+
+  planning.drafted_outcomes(case, (draft else return Map()).edition)
 }
 
 fn show_progress(document: Document, outcome: Outcome) {

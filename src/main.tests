@@ -80,7 +80,7 @@ test "an exhibit that hangs is a marked gap by the deadline" with scenarios {
 }
 
 test "without an essential document there's an explanation, and no bundle" with scenarios {
-  with_case(usual_case(""), () => {
+  with_case(usual_case(hangs), () => {
     expect run_command(build_command).exit_code == 0
     write_file("case/case.json", usual_case(`"ending":"rejects"`, is_gp_essential: true))
     result = run_command(build_command)
@@ -95,8 +95,34 @@ test "without an essential document there's an explanation, and no bundle" with 
 
 test "the deadline can be a time of day, and the converters can be limited" with scenarios {
   with_case(usual_case(""), () => {
-    expect run_command("build case --deadline {Clock.now() + 2900ms}").stdout.contains(" 0 gaps")
-    expect run_command("build case --deadline 2900ms --converters 1").stdout.contains("GAP: diary")
+    (option, gaps) = each(("", " 0 gaps"), (" --converters 1", "GAP: diary"))
+    expect run_command("build case --deadline {Clock.now() + 2900ms}{option}").stdout.contains(gaps)
+  })
+}
+
+test "building again converts only what the draft lacks, or what has been edited" with scenarios {
+  with_case(usual_case(hangs), () => {
+    expect run_command(build_command).exit_code == 0
+
+    // There's no time to convert the essential decision again.
+    write_file("case/case.json", usual_case(""))
+    retry = run_command("build case --deadline 1s")
+    expect retry.exit_code == 0 and retry.stderr == "gp: 2 pages\n"
+
+    write_file("case/case.json", usual_case("").replace(`"monday"`, `"sunday","monday"`))
+    expect run_command(build_command).stderr == "diary: 3 pages\n"
+
+    if each(true, false) {
+      write_file("case/draft/edition.json", "damaged")
+    } else {
+      write_file(
+        "case/case.json",
+        usual_case("").replace(`"argument"`, `"lines_per_page":9,"argument"`),
+      )
+    }
+
+    afresh = run_command(build_command)
+    expect afresh.exit_code == 0 and afresh.stderr.contains("decision: 2 pages")
   })
 }
 

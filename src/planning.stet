@@ -29,6 +29,23 @@ pub fn unsent_documents(case: Case, sent: Edition?) -> List<Document> {
   })
 }
 
+// The pages in an earlier draft that are still good. With these, another try at a gap can't lose a
+// document that was already converted, and so turn a ready bundle into none at the last minute.
+pub fn drafted_outcomes(case: Case, draft: Edition) -> Map<Text, Outcome> {
+  var outcomes = Map<Text, Outcome>()
+  if draft.appeal.lines_per_page != case.appeal.lines_per_page { return outcomes }
+
+  drafted = Map.of(draft.appeal.documents, document => (document.id, document.text))
+  for document in case.appeal.documents {
+    if drafted.get(document.id) != document.text { continue }
+    if draft.bundle.find(:document(document.id)) is some(section) {
+      outcomes[document.id] = :converted(section.content.pages)
+    }
+  }
+
+  outcomes
+}
+
 // `outcomes` has an entry for each of the unsent documents.
 pub fn Plan.new(case: Case, sent: Edition?, outcomes: Map<Text, Outcome>) -> Plan {
   last = sent else {

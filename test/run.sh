@@ -18,19 +18,28 @@ expect_text() {
   grep -qF -- "$2" "$1" || { echo "expected '$2' in $1, but got: $(cat "$1")"; exit 1; }
 }
 
+example="$(dirname "$0")/../example/case.json"
 mkdir case
-cp "$(dirname "$0")/../example/case.json" case/
+cp "$example" case/
+
+# The decision can't be converted this quickly.
+expect_exit 1 "$PROGRAM" build case --deadline 200ms
+expect_text out 'decision is essential'
+test ! -e case/draft/bundle.txt
+expect_exit 1 "$PROGRAM" send case
 
 # The GP's letter hangs, so this takes until just before the deadline.
 expect_exit 0 "$PROGRAM" build case --deadline 6s
 expect_text out 'READY: 13 pages, 1 gap.'
 diff out case/draft/filing-list.txt
 expect_text case/draft/bundle.txt 'see the gap at page 11'
+expect_exit 0 "$PROGRAM" send case
 
-# No essential document can be converted this quickly.
-expect_exit 1 "$PROGRAM" build case --deadline 200ms
-expect_text out 'decision is essential'
-test ! -e case/draft/bundle.txt
+sed 's/"hangs"/"converts"/' "$example" > case/case.json
+expect_exit 0 "$PROGRAM" build case --deadline 1m
+expect_text out '11A-11B  Letter from Dr Okafor'
+expect_exit 0 "$PROGRAM" send case
+expect_text case/sent-2/bundle.txt '(page 11B)'
 
 expect_exit 2 "$PROGRAM" build missing --deadline 1s
 expect_text err 'no such file or folder'
