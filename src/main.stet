@@ -35,6 +35,22 @@ Build is cli.Cli {
   deadline as "--deadline WHEN", converters as "--converters N"
 }
 
+// A draft is only fixed once it has passed the last check, against what the folder held just then.
+claim before CaseFolder.mark_sent(_, draft) {
+  last CaseFolder.read_case returned case
+    and last CaseFolder.last_sent returned sent
+    and last sending.refusal(case.appeal, sent, draft) returned none
+}
+
+// Nothing else changes the folder, so nothing writes to an edition that has been sent.
+claim never uses files except [
+  files.read,
+  io.lock,
+  io.sync,
+  CaseFolder.replace_draft,
+  CaseFolder.mark_sent,
+]
+
 const exit_not_ready: u8 = 1
 const exit_trouble: u8 = 2
 

@@ -148,3 +148,9 @@ pub spec fn Bundle.only_adds_to(self, sent: Bundle) -> Bool {
   (every section in sent.sections { @sections.has(section) })
     and every section in @sections { section.first.suffix > 0 or sent.sections.has(section) }
 }
+
+pub spec fn Bundle.holds(self, part: Part, pages: Pages) -> Bool {
+  any section in @sections {
+    section.content.part == part and section.content.pages == pages
+  }
+}

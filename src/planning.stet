@@ -6,6 +6,8 @@ import ./numbering { Bundle, Content, Part }
 
 // The whole bundle as it stands after one filing, and the case file that it was made from.
 pub data Edition { number: EditionNumber, appeal: Appeal, bundle: Bundle }
+  where not bundle.sections.is_empty()
+
 type EditionNumber = Int where it >= 1
 
 pub Edition is Json { is_saved = true }
@@ -48,6 +50,17 @@ pub fn drafted_outcomes(case: Case, draft: Edition) -> Map<Text, Outcome> {
 
 // `outcomes` has an entry for each of the unsent documents.
 pub fn Plan.new(case: Case, sent: Edition?, outcomes: Map<Text, Outcome>) -> Plan {
+  claim result.case == case
+  claim if sent is some(last) {
+    result.sent == last.bundle
+  } else {
+    result.sent.sections.is_empty()
+  }
+
+  claim every document in case.appeal.documents {
+    provides(result.sent, result.exhibits, document, outcomes)
+  }
+
   last = sent else {
     exhibits = new_exhibits(case, Bundle.new(), outcomes)
     return Plan { case, edition: 1, sent: Bundle.new(), has_argument: true, exhibits }
@@ -68,8 +81,27 @@ pub fn outcome_of(document: Document, outcomes: Map<Text, Outcome>) -> read Outc
   outcomes.get(document.id) else panic("an unsent document goes to the converters")
 }
 
+// The document has been sent, or is added as it was converted, or else has a gap sheet.
+pub spec fn provides(
+  sent: Bundle,
+  exhibits: [Exhibit],
+  document: Document,
+  outcomes: Map<Text, Outcome>,
+) -> Bool {
+  sent.has(:document(document.id)) or match outcomes.get(document.id) {
+    some(:converted(pages)) => any exhibit in exhibits {
+      exhibit.content.part == :document(document.id) and exhibit.content.pages == pages
+    }
+    some(:failed(_)) => sent.has(:gap(document.id))
+      or any exhibit in exhibits { exhibit.content.part == :gap(document.id) }
+    none => false
+  }
+}
+
 // A document goes behind its own gap sheet, or else behind the one before it in the case file.
 fn new_exhibits(case: Case, sent: Bundle, outcomes: Map<Text, Outcome>) -> List<Exhibit> {
+  claim every document in case.appeal.documents { provides(sent, result, document, outcomes) }
+
   var exhibits = List<Exhibit>(), previous = Part.argument(1)
   for document in case.appeal.documents {
     if sent.has(:document(document.id)) {

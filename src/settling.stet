@@ -6,7 +6,17 @@ import ./planning { Edition, Plan }
 
 pub data Settled { edition: Edition, rounds: Int }
 
+// The bundle has each of the plan's exhibits, and leaves the sent pages as they were.
+pub spec fn follows_plan(bundle: Bundle, plan: Plan) -> Bool {
+  (plan.sent.sections.is_empty() or bundle.only_adds_to(plan.sent))
+    and every exhibit in plan.exhibits { bundle.holds(exhibit.content.part, exhibit.content.pages) }
+}
+
 fn lay_out(plan: Plan, index: Pages, argument: Pages) -> Bundle {
+  claim follows_plan(result, plan)
+  claim result.holds(:index(plan.edition), index)
+  claim if plan.has_argument { result.holds(:argument(plan.edition), argument) }
+
   var bundle = copy plan.sent
   mark = if plan.edition == 1 { "" } else { ", edition {plan.edition}" }
   new_index = Content { part: :index(plan.edition), title: "Index{mark}", pages: index }
@@ -26,6 +36,10 @@ fn lay_out(plan: Plan, index: Pages, argument: Pages) -> Bundle {
 }
 
 fn place(edit bundle: Bundle, plan: Plan, content: Content, follows: Part) {
+  claim bundle.holds(content.part, content.pages)
+  claim every section in old bundle.sections { bundle.sections.has(section) }
+  claim if not plan.sent.sections.is_empty() { bundle.only_adds_to(old bundle) }
+
   if plan.sent.sections.is_empty() { return bundle.append(content) }
   bundle.insert(bundle.position_of(follows) else panic("it follows a part that's there"), content)
 }
@@ -37,6 +51,15 @@ pub fn rough_bundle(plan: Plan) -> Bundle { lay_out(plan, [[]], [[]]) }
 // Writes the index and the argument again and again, until they're the ones that were numbered.
 // A round only lengthens them if the last one made some number longer, so there are few.
 pub fn settle(plan: Plan) -> Settled {
+  spec final = result.edition.bundle
+  claim follows_plan(final, plan)
+
+  // The index and the argument in the bundle are the ones written from its own, final numbers.
+  claim final.holds(:index(plan.edition), index_pages(plan.case, final, plan.edition))
+  claim if plan.has_argument {
+    final.holds(:argument(plan.edition), argument_pages(plan.case, final, plan.edition))
+  }
+
   var index: Pages = [[]], argument: Pages = [[]], rounds = 0
   loop {
     rounds += 1

@@ -8,6 +8,14 @@ import ./settling { Settled }
 
 pub type Verdict = ready(Settled) | nothing_new(Edition) | not_ready(List<Problem>)
 
+spec fn Verdict.bundle(self) -> Bundle? {
+  match self {
+    :ready(settled) => settled.edition.bundle
+    :nothing_new(edition) => edition.bundle
+    :not_ready(_) => none
+  }
+}
+
 pub type Problem =
   | essential_missing(id: Text, Failure)
   | no_such_page(paragraph: Int, id: Text, cited: Int, size: Int)
@@ -16,6 +24,28 @@ pub type Problem =
 
 // `sent` is the last edition that was sent, and `outcomes` has an entry for each unsent document.
 pub fn decide(case: Case, sent: Edition?, outcomes: Map<Text, Outcome>) -> Verdict {
+  // Unless it says "not ready", no essential document is missing, and no other is missing unmarked.
+  claim if result.bundle() is some(bundle) {
+    every document in case.appeal.documents {
+      bundle.has(:document(document.id))
+        or (not document.essential and bundle.has(:gap(document.id)))
+    }
+  }
+
+  // A document that's added has the pages that came back for it.
+  claim if result is :ready(settled) {
+    every document in case.appeal.documents {
+      if outcomes.get(document.id) is some(:converted(pages)) {
+        settled.edition.bundle.holds(:document(document.id), pages)
+          or (sent is some(last) and last.bundle.has(:document(document.id)))
+      }
+    }
+  }
+
+  claim if result is :ready(settled) and sent is some(last) {
+    settled.edition.bundle.only_adds_to(last.bundle)
+  }
+
   plan = Plan(case, sent, outcomes)
   var problems = missing_essentials(case, plan.sent, outcomes)
   if sent is some(last) { problems += altered_documents(case, last) }
@@ -27,6 +57,12 @@ pub fn decide(case: Case, sent: Edition?, outcomes: Map<Text, Outcome>) -> Verdi
 }
 
 fn missing_essentials(case: Case, sent: Bundle, outcomes: Map<Text, Outcome>) -> List<Problem> {
+  claim result.is_empty() == every document in case.appeal.documents {
+    not document.essential
+      or sent.has(:document(document.id))
+      or outcomes.get(document.id) is some(:converted(_))
+  }
+
   var problems = List<Problem>()
   for document in case.appeal.documents {
     if not document.essential or sent.has(:document(document.id)) { continue }
