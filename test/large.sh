@@ -1,0 +1,46 @@
+#!/bin/sh
+# Takes a bundle far larger than any real appeal through two editions: 2,000 cited documents of ten
+# pages each. One after another, their conversions would take over half an hour.
+set -eu
+
+# Every second document ends as $1 says.
+write_case() {
+  awk -v ending="$1" 'BEGIN {
+    printf "{\"title\":\"Large\",\"argument\":[\"Facts.\""
+    for (i = 1; i <= 2000; i++) printf ",\"d%dp7 is at {d%d:7}.\"", i, i
+    printf "],\"documents\":["
+    for (i = 1; i <= 2000; i++) {
+      printf "%s{\"id\":\"d%d\",\"title\":\"d%d\",\"kind\":\"form\",", (i > 1 ? "," : ""), i, i
+      printf "\"essential\":false,\"text\":[\"d%dp1\"", i
+      for (page = 2; page <= 10; page++) printf ",\"d%dp%d\"", i, page
+      printf "],\"stand_in\":{\"seconds\":1,\"ending\":\"%s\"}}", (i % 2 ? "converts" : ending)
+    }
+    print "]}"
+  }' > case/case.json
+}
+
+# Follows each citation in a bundle, and prints how many lead to the page that they name.
+count_right_citations() {
+  awk '
+    /\) +Page [0-9]+[A-Z]*$/ { page = $NF }
+    /^d[0-9]+p[0-9]+$/ { found[$1] = page "." }
+    / is at page / { cited[++n] = $2; number[n] = $NF }
+    END {
+      for (i = 1; i <= n; i++) if (found[cited[i]] == number[i]) right++
+      print right " of " n
+    }' "$1"
+}
+
+mkdir case
+write_case rejects
+"$PROGRAM" build case --deadline 2m > out 2> err
+grep -q 'READY: .*, 1,000 gaps' out
+"$PROGRAM" send case > out
+test "$(count_right_citations case/sent-1/bundle.txt)" = "1000 of 1000"
+
+# The first edition's argument is still there, and its citations have to be right too.
+write_case converts
+"$PROGRAM" build case --deadline 2m > out 2> err
+grep -q 'READY: .* to insert, 0 gaps' out
+"$PROGRAM" send case > out
+test "$(count_right_citations case/sent-2/bundle.txt)" = "3000 of 3000"
