@@ -15,3 +15,18 @@ SPEC.md is a short brief. These are the readings that the program takes, and the
 5. No document drops out silently: each is in the bundle, or is marked as a gap.
 6. A converter that is slow, broken or silent can't hold the answer past the deadline.
 7. A crash, or two people working at once, never leaves half a bundle or loses a sent one.
+
+## Other rules
+- The converters are stopped a tenth of the time before the deadline, or 10 s before it if that's later. A build ends sooner if they've all finished. One that still runs late says so, and keeps its verdict.
+- A deadline that has already passed is refused. For a late addition, give its own deadline.
+- A document whose converter crashes gets three attempts in all. A rejection isn't tried again, and a converter that hangs keeps its place until the cutoff.
+- A build reuses the last ready draft's pages for documents whose text and page length haven't changed. A build that isn't ready, or is interrupted, keeps none of its conversions.
+- A build that isn't ready, or has nothing new, replaces the draft with nothing-to-file.txt. One that stops on a mistake in case.json leaves the draft alone.
+- A citation past a document's last page makes the bundle not ready. One of an unknown id is a mistake in case.json, and so is a brace in the argument that isn't part of a citation, or a control character other than a line break.
+- Text is wrapped at 72 columns, and runs of spaces become one. A word or a reference is never split, so a longer word overhangs.
+- A late document goes behind its gap sheet, or else behind the one before it in case.json. If suffixed pages are there already, it goes behind those, whatever the order in case.json. Suffixes run from A to Z, and then AA, AB.
+- A document that has been sent can't be edited or taken out of case.json: the bundle isn't ready until it's put back. A new version needs a new id. One that's only a gap may be taken out, and its sheet stays.
+- A later edition is made only for a new document, a new gap or a reworded argument. Its argument is issued again if it was reworded, or cites a gap that has been filled.
+- `send` refuses a draft if case.json or bundle.txt has changed since the build. Sending twice does no harm.
+- A run that finds another at work in the same folder stops at once, and doesn't wait.
+- If the last sent edition's record can't be read, nothing is built or sent.
