@@ -337,11 +337,7 @@ fn expect_numbering(sheets: [Sheet], sent: [Sheet]) {
   }
 }
 
-test "whenever documents arrive, a reader finds every cited page, and no sent page changes" (
-  stories: Stories,
-  height: PageHeight,
-  sends: [Bool; 4],
-) with scenarios {
+fn follow_stories(stories: [Story], height: Int, sends: [Bool; 4]) {
   with_case("", () => {
     var sent = List<Sheet>()
     for round, will_send in sends {
@@ -371,4 +367,23 @@ test "whenever documents arrive, a reader finds every cited page, and no sent pa
       if will_send { sent = sheets }
     }
   })
+}
+
+test "whenever documents arrive, a reader finds every cited page, and no sent page changes" (
+  stories: Stories,
+  height: PageHeight,
+  sends: [Bool; 4],
+) with scenarios {
+  follow_stories(stories, height, sends)
+}
+
+// Generated stories seldom do this. The third document's pages also run past the suffix Z.
+test "the same holds when one edition only fills a gap, and a later one fills a suffixed gap"
+    with scenarios {
+  stories = [(3, 0, 0), (2, 0, 1), (30, 2, 3), (9, 2, 2)].map(
+    ((pages, listed_from, converts_from)) => {
+      Story { pages, cited_page: 28, essential: false, listed_from, converts_from }
+    }
+  )
+  follow_stories(stories, each(1, 4, 9), [true, each(true, false), true, true])
 }
