@@ -29,4 +29,6 @@ SPEC.md is a short brief. These are the readings that the program takes, and the
 - A later edition is made only for a new document, a new gap or a reworded argument. Its argument is issued again if it was reworded, or cites a gap that has been filled.
 - `send` refuses a draft if case.json or bundle.txt has changed since the build. Sending twice does no harm.
 - A run that finds another at work in the same folder stops at once, and doesn't wait.
-- If the last sent edition's record can't be read, nothing is built or sent.
+- If the last sent edition's record is missing, can't be read or differs from last-sent.json, nothing is built or sent. If its folder is lost for good, copy last-sent.json to sent-N/edition.json.
+- If last-sent.json is missing, the next run copies it from the last sent-N folder, unless a renamed one such as "sent-2 posted" holds a later edition, which stops the run.
+- An edition is fixed once last-sent.json has it. If `send` is stopped after that, the next run of either command renames the draft, and says so.

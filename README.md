@@ -22,7 +22,8 @@ time or a time such as `2027-03-01T16:00:00Z`. `--converters N` limits how many 
 once, and essential ones go first.
 
 `send FOLDER` renames the draft to sent-1/, sent-2/ and so on. Run it first, and then file a copy.
-**Leave those folders where they are:** they're the only record of which numbers are fixed.
+**Leave those folders where they are,** and last-sent.json too, which is a copy of the last one's record.
+If that folder is renamed or moved, or its record is edited, nothing is built or sent until it's put back.
 
 The exit code is 0 for ready, sent or nothing new, 1 for not ready or not sent, and 2 for any other
 trouble, such as a mistake in case.json.

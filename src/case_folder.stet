@@ -1,5 +1,6 @@
 // An appeal's folder. It holds case.json, which the clinic writes, draft/, which a build replaces
 // in one step, and sent-1/, sent-2/ and so on, which are drafts that were renamed and never change.
+// last-sent.json is a copy of the last one's record, and shows if that has been moved or edited.
 import error
 import file_trees
 import io
@@ -19,7 +20,13 @@ pub fn open(path: Path) -> CaseFolder {
     fail error.other("another run is busy with this appeal")
   }
 
-  CaseFolder { path, lock }
+  folder = CaseFolder { path, lock }
+  match folder.last_sent_record() {
+    some(record) => folder.finish_sending(record)
+    none => folder.restore_last_sent_record()
+  }
+
+  folder
 }
 
 pub fn CaseFolder.read_case(self) -> Case {
@@ -30,17 +37,77 @@ pub fn CaseFolder.read_case(self) -> Case {
 
 // A record that can't be read is a failure. Taking it for "never sent" would renumber the bundle.
 pub fn CaseFolder.last_sent(self) -> Edition? {
-  numbers =
-    io.list_names(@path).filter_map(name => (try name.strip_prefix("sent-")).parse_digits(10))
-  number = try numbers.max()
-  edition = json.decode_saved<Edition>(
-    io.read("{@path}/sent-{number}/edition.json")
-  ) catch json.Error(e) {
-    fail error.other("sent-{number}/edition.json is damaged: {e}")
+  claim if succeeds and result is none { CaseFolder.last_sent_record returned none }
+
+  record = try @last_sent_record()
+  edition = decode(record, "last-sent.json")
+  number = edition.number
+  filed = read_if_there("{@path}/sent-{number}/edition.json") else fail error.other(
+    "edition {number} has been sent, but sent-{number}/edition.json is missing, so put it back"
+  )
+
+  if filed != record {
+    fail error.other("sent-{number}/edition.json and last-sent.json differ")
   }
 
-  if edition.number != number {
-    fail error.other("sent-{number} holds edition {edition.number}")
+  if @last_folder_number() is some(last) and last > number {
+    fail error.other("there's a sent-{last}, but last-sent.json has edition {number}")
+  }
+
+  edition
+}
+
+fn CaseFolder.last_sent_record(self) -> List<u8>? { read_if_there("{@path}/last-sent.json") }
+
+fn CaseFolder.last_folder_number(self) -> Int? {
+  io.list_names(@path).filter_map(name => folder_number(name)).max()
+}
+
+fn folder_number(name: Str) -> Int? { (try name.strip_prefix("sent-")).parse_digits(10) }
+
+// Finishes a `mark_sent` that was stopped between its two steps.
+fn CaseFolder.finish_sending(self, record: [u8]) {
+  // A draft that can't be read mustn't stop a build. If it's the sent one, `last_sent` fails.
+  drafted = io.read("{@path}/draft/edition.json") catch _ { return }
+  if drafted != record { return }
+
+  number = decode(record, "last-sent.json").number
+  if io.exists("{@path}/sent-{number}") { return }
+  @sync()
+  io.rename_new("{@path}/draft", "{@path}/sent-{number}")
+  io.print_error("bundle: an earlier send fixed edition {number}, which is now in sent-{number}")
+}
+
+// Earlier versions of this program kept no last-sent.json, and someone may have deleted it.
+fn CaseFolder.restore_last_sent_record(self) {
+  number = @last_folder_number() else 0
+  for name in io.list_names(@path) {
+    if not name.starts_with("sent-") or folder_number(name) is not none { continue }
+    record = read_if_there("{@path}/{name}/edition.json") else continue
+    renamed = decode(record, "{name}/edition.json").number
+    if renamed > number {
+      fail error.other("{name} has to be named sent-{renamed} again")
+    }
+  }
+
+  if number == 0 { return }
+  record = io.read("{@path}/sent-{number}/edition.json")
+  found = decode(record, "sent-{number}/edition.json").number
+  if found != number { fail error.other("sent-{number} holds edition {found}") }
+  io.save("{@path}/last-sent.json", record)
+}
+
+fn read_if_there(path: Path) -> List<u8>? {
+  io.read(path) catch io.Error { reason: :missing | :not_folder, .. } { return none }
+}
+
+fn decode(record: [u8], name: Str) -> Edition {
+  edition = json.decode_saved<Edition>(record) catch e {
+    fail error.other("{system.unquoted_line(name)} is damaged: {e}")
+  }
+
+  if not edition.is_well_formed() {
+    fail error.other("{system.unquoted_line(name)} is damaged: no build makes such a bundle")
   }
 
   edition
@@ -50,15 +117,9 @@ pub fn CaseFolder.has_draft(self) -> Bool { io.exists("{@path}/draft") }
 
 // Returns none if there's no draft, or if it has no bundle to file.
 pub fn CaseFolder.ready_draft(self) -> Draft? {
-  record = io.read("{@path}/draft/edition.json") catch io.Error { reason: :missing, .. } {
-    return none
-  }
-
-  edition = json.decode_saved<Edition>(record) catch e {
-    fail error.other("draft/edition.json is damaged: {e}")
-  }
-
-  Draft { edition, printed: io.read("{@path}/draft/bundle.txt") }
+  record = try read_if_there("{@path}/draft/edition.json")
+  edition = decode(record, "draft/edition.json")
+  Draft { edition, record, printed: io.read("{@path}/draft/bundle.txt") }
 }
 
 pub fn CaseFolder.save_ready(self, edition: Edition, filing_list: Str) {
@@ -76,7 +137,14 @@ pub fn CaseFolder.save_explanation(self, explanation: Str) {
   @replace_draft([("nothing-to-file.txt", explanation)])
 }
 
+// The edition is fixed as soon as last-sent.json has it. If the rename is lost, `open` makes it.
 pub fn CaseFolder.mark_sent(self, draft: Draft) {
+  // So there's never a sent folder that could be moved away unnoticed.
+  claim before io.rename_new(_, _, _) {
+    last io.save(_, saved, _) returned _ and saved == draft.record
+  }
+
+  io.save("{@path}/last-sent.json", draft.record)
   io.rename_new("{@path}/draft", "{@path}/sent-{draft.edition.number}")
 }
 

@@ -49,6 +49,8 @@ claim never uses files except [
   io.sync,
   CaseFolder.replace_draft,
   CaseFolder.mark_sent,
+  CaseFolder.finish_sending,
+  CaseFolder.restore_last_sent_record,
 ]
 
 const exit_not_ready: u8 = 1

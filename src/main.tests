@@ -1,7 +1,8 @@
 // These tests run the real main on a simulated machine.
+import io
 import server/scenarios {
-  CommandResult, check_all_or_nothing, check_concurrent, read_file, remove_file, run_command,
-  write_file,
+  CommandResult, check_all_or_nothing, check_concurrent, main_host, read_file, remove_file,
+  run_command, write_file,
 }
 
 import ./reader { Sheet }
@@ -203,7 +204,6 @@ test "a draft that's out of date, or has been tampered with, isn't sent" with sc
       ("case.json", "doctor", "nurse", "case.json has changed since the draft was built"),
       ("draft/bundle.txt", "Page 5B", "Page 6", "draft/bundle.txt has been edited"),
       ("draft/edition.json", `"number":2`, `"number":3`, out_of_step),
-      ("sent-1/edition.json", `[["monday"]`, `[["sunday"]`, out_of_step),
       (
         "draft/edition.json",
         `{"document":"decision"}`,
@@ -219,11 +219,13 @@ test "a draft that's out of date, or has been tampered with, isn't sent" with sc
 test "a sent record that's damaged or missing stops a build, and renumbers nothing" with scenarios {
   with_case(usual_case(""), () => {
     build_and_send()
+    if each(true, false) { remove_file("case/last-sent.json") }
     record = "case/sent-1/edition.json"
-    match each(0..4) {
+    match each(0..5) {
       0 => remove_file(record)
       1 => write_file(record, "\{")
       2 => write_file(record, text_of(record).replace(`"base":5`, `"base":4`))
+      3 => write_file(record, text_of(record).replace(`{"argument":1}`, `{"argument":0}`))
       else => write_file(record, text_of(record).replace(`"number":1`, `"number":2`))
     }
 
@@ -233,12 +235,106 @@ test "a sent record that's damaged or missing stops a build, and renumbers nothi
   })
 }
 
-test "whatever fails, a draft is sent whole or not at all" with scenarios {
+fn move(from: Path, to: Path) {
+  main_host().run_function(() => io.rename_new(from, to) catch _ { panic("it can be moved") })
+}
+
+fn expect_trouble(message: Str) {
+  expect run_command(build_command) == trouble(message)
+  expect run_command("send case") == trouble(message)
+}
+
+// Lists a two-page document for each of these ids.
+fn list_documents(ids: Str) {
+  write_file("case/case.json", case_file("None.", ids.words().map(id => document(id, "one two"))))
+}
+
+test "a renamed sent folder stops everything until it's put back" with scenarios {
+  with_case("", () => {
+    list_documents("a z")
+    build_and_send()
+    move("case/sent-1", "case/sent-1 posted")
+    list_documents("a c z")
+    expect_trouble("edition 1 has been sent, but sent-1/edition.json is missing, so put it back")
+    if each(true, false) {
+      remove_file("case/last-sent.json")
+      expect_trouble(`"sent-1 posted" has to be named sent-1 again`)
+    }
+
+    move("case/sent-1 posted", "case/sent-1")
+    expect run_command(build_command).stdout.ends_with("4A-4B  c (form)\n")
+  })
+}
+
+test "the numbers of an edition that was moved away aren't handed out again" with scenarios {
+  with_case("", () => {
+    for ids in ["a z", "a c z"] {
+      list_documents(ids)
+      build_and_send()
+    }
+
+    move("case/sent-2", "elsewhere")
+    list_documents("a d z")
+    expect_trouble("edition 2 has been sent, but sent-2/edition.json is missing, so put it back")
+
+    // Only the last edition is needed, since it has all the pages.
+    move("elsewhere", "case/sent-2")
+    move("case/sent-1", "elsewhere")
+    list_documents("a d c z")
+    expect run_command(build_command).stdout.ends_with("4C-4D  d (form)\n")
+
+    write_file("case/last-sent.json", text_of("elsewhere/edition.json"))
+    move("elsewhere", "case/sent-1")
+    expect_trouble("there's a sent-2, but last-sent.json has edition 1")
+  })
+}
+
+test "a sent page's words can't be changed in its record" with scenarios {
   with_case(usual_case(hangs), () => {
     build_and_send()
     write_file("case/case.json", usual_case(""))
     expect run_command(build_command).exit_code == 0
-    check_all_or_nothing("send case")
+    file = each("case/sent-1/edition.json", "case/last-sent.json")
+    write_file(file, text_of(file).replace(`[["monday"]`, `[["sunday"]`))
+    expect_trouble("sent-1/edition.json and last-sent.json differ")
+  })
+}
+
+test "a folder with no last-sent.json gets one, and copies beside it do no harm" with scenarios {
+  with_case(usual_case(""), () => {
+    build_and_send()
+    record = text_of("case/sent-1/edition.json")
+    write_file("case/sent-1 copy/edition.json", record)
+    write_file("case/sent-2027-03-01.txt", "Posted today.")
+    remove_file("case/last-sent.json")
+    expect run_command(each(build_command, "send case")).exit_code == 0
+    expect read_file("case/last-sent.json") == record
+  })
+}
+
+test "the next run finishes a send that stopped before its rename" with scenarios {
+  with_case("", () => {
+    list_documents("a z")
+    expect run_command(build_command).exit_code == 0
+    printed = text_of("case/draft/bundle.txt")
+    write_file("case/last-sent.json", text_of("case/draft/edition.json"))
+
+    list_documents("a c z")
+    result = run_command(build_command)
+    expect result.stderr.starts_with("bundle: an earlier send fixed edition 1, which is now in")
+    expect result.stdout.ends_with("4A-4B  c (form)\n")
+    expect read_file("case/sent-1/bundle.txt") == printed
+  })
+}
+
+test "whatever fails, a draft is sent whole or not at all" with scenarios {
+  with_case(usual_case(hangs), () => {
+    if each(true, false) { build_and_send() }
+    write_file("case/case.json", usual_case(""))
+    expect run_command(build_command).exit_code == 0
+
+    // A build shows whether the edition is fixed. The files are compared once the send is finished.
+    check_all_or_nothing("send case", reads: [build_command])
   })
 }
 

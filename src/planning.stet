@@ -12,6 +12,9 @@ type EditionNumber = Int where it >= 1
 
 pub Edition is Json { is_saved = true }
 
+// Whether a later edition can be built on this one. A record that was edited by hand may fail this.
+pub fn Edition.is_well_formed(self) -> Bool { @bundle.has(:index(1)) and @bundle.has(:argument(1)) }
+
 // A document or a gap sheet, and the part that it follows.
 pub data Exhibit { content: Content, follows: Part }
 

@@ -5,8 +5,8 @@ import ./numbering { Bundle }
 import ./planning { Edition }
 import ./typeset
 
-// A ready draft, and its bundle.txt.
-pub data Draft { edition: Edition, printed: List<u8> }
+// A ready draft, with the bytes of its edition.json and its bundle.txt.
+pub data Draft { edition: Edition, record: List<u8>, printed: List<u8> }
 
 pub table Refusal | message: LogLine {
   case_changed    | "case.json has changed since the draft was built"
