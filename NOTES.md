@@ -20,7 +20,7 @@ SPEC.md is a short brief. These are the readings that the program takes, and the
 - The converters are stopped a tenth of the time before the deadline, or 10 s before it if that's later. A build ends sooner if they've all finished. One that still runs late says so, and keeps its verdict.
 - A deadline that has already passed is refused. For a late addition, give its own deadline.
 - A document whose converter crashes gets three attempts in all. A rejection isn't tried again, and a converter that hangs keeps its place until the cutoff.
-- A build reuses the last ready draft's pages for documents whose text and page length haven't changed. A build that isn't ready, or is interrupted, keeps none of its conversions.
+- A build reuses the last ready draft's pages for a document only if the page length hasn't changed, and they're exactly the pages of its text in case.json. A build that isn't ready, or is interrupted, keeps none of its conversions.
 - A build that isn't ready, or has nothing new, replaces the draft with nothing-to-file.txt. One that stops on a mistake in case.json leaves the draft alone.
 - A citation past a document's last page makes the bundle not ready. One of an unknown id is a mistake in case.json, and so is a brace in the argument that isn't part of a citation, or a control character other than a line break.
 - Text is wrapped at 72 columns, and runs of spaces become one. A word or a reference is never split, so a longer word overhangs.

@@ -129,6 +129,26 @@ test "building again converts only what the draft lacks, or what has been edited
   })
 }
 
+test "pages that were altered in the draft are converted again" with scenarios {
+  with_case(usual_case(""), () => {
+    expect run_command(build_command).exit_code == 0
+    printed = text_of("case/draft/bundle.txt")
+    altered = each(
+      `[["sunday"],["tuesday"]]`,
+      `[["tuesday"],["monday"]]`,
+      `[["monday","tuesday"],[]]`,
+      `[["monday"]]`,
+      `[[""],["monday"],["tuesday"]]`,
+    )
+
+    record = "case/draft/edition.json"
+    write_file(record, text_of(record).replace(`[["monday"],["tuesday"]]`, altered))
+    expect run_command("send case").exit_code == 1
+    expect run_command(build_command).stderr == "diary: 2 pages\n"
+    expect read_file("case/draft/bundle.txt") == printed
+  })
+}
+
 test "a mistake in the command or the case file is reported" with scenarios {
   with_case(case_file(`{gp}`, []), () => {
     expect run_command(build_command)

@@ -3,6 +3,7 @@ import json { Json }
 import ./appeal { Appeal, Case, Document }
 import ./conversion { Outcome }
 import ./numbering { Bundle, Content, Part }
+import ./typeset
 
 // The whole bundle as it stands after one filing, and the case file that it was made from.
 pub data Edition { number: EditionNumber, appeal: Appeal, bundle: Bundle }
@@ -37,14 +38,22 @@ pub fn unsent_documents(case: Case, sent: Edition?) -> List<Document> {
 // The pages in an earlier draft that are still good. With these, another try at a gap can't lose a
 // document that was already converted, and so turn a ready bundle into none at the last minute.
 pub fn drafted_outcomes(case: Case, draft: Edition) -> Map<Text, Outcome> {
+  // Whatever was done to the draft, each page that's reused has its document's words of today.
+  claim every id, outcome in result {
+    any document in case.appeal.documents {
+      document.id == id
+        and outcome is :converted(pages)
+        and pages == typeset.document_pages(document.text, case.appeal.lines_per_page)
+    }
+  }
+
   var outcomes = Map<Text, Outcome>()
   if draft.appeal.lines_per_page != case.appeal.lines_per_page { return outcomes }
 
-  drafted = Map.of(draft.appeal.documents, document => (document.id, document.text))
   for document in case.appeal.documents {
-    if drafted.get(document.id) != document.text { continue }
-    if draft.bundle.find(:document(document.id)) is some(section) {
-      outcomes[document.id] = :converted(section.content.pages)
+    pages = (draft.bundle.find(:document(document.id)) else continue).content.pages
+    if pages == typeset.document_pages(document.text, case.appeal.lines_per_page) {
+      outcomes[document.id] = :converted(pages)
     }
   }
 

@@ -3,7 +3,6 @@
 import tasks
 import ./appeal { Document }
 import ./conversion { Converter }
-import ./numbering { Page }
 import ./typeset
 
 pub data StandIn {}
@@ -17,11 +16,6 @@ pub StandIn is Converter {
     if will_crash { return :crashed }
     if script.ending is :rejects { return :rejected }
 
-    var pages = List<Page>()
-    for text in document.text {
-      pages.append(typeset.paginate(typeset.wrap(text), lines_per_page))
-    }
-
-    :converted(pages)
+    :converted(typeset.document_pages(document.text, lines_per_page))
   }
 }

@@ -42,6 +42,15 @@ pub fn paginate(lines: [Text], lines_per_page: Int, at_least: Int = 1) -> Pages 
   pages
 }
 
+// A document's pages. Each item of its text begins a page, and runs on for as many as it needs.
+pub fn document_pages(text: [Text], lines_per_page: Int) -> Pages {
+  require text.size >= 1 and lines_per_page >= 1
+
+  var pages = List<Page>()
+  for item in text { pages.append(paginate(wrap(item), lines_per_page)) }
+  pages
+}
+
 // The whole bundle, with a form feed between pages.
 pub fn print_bundle(bundle: Bundle) -> Text {
   var printed = ""
