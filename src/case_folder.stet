@@ -7,6 +7,7 @@ import io
 import json
 import system
 import ./appeal { Case }
+import ./conversion { Failures }
 import ./planning { Edition }
 import ./sending { Draft }
 import ./typeset
@@ -116,19 +117,39 @@ fn decode(record: [u8], name: Str) -> Edition {
 pub fn CaseFolder.has_draft(self) -> Bool { io.exists("{@path}/draft") }
 
 // Returns none if there's no draft, or if it has no bundle to file.
-pub fn CaseFolder.ready_draft(self) -> Draft? {
-  record = try read_if_there("{@path}/draft/edition.json")
-  edition = decode(record, "draft/edition.json")
-  Draft { edition, record, printed: io.read("{@path}/draft/bundle.txt") }
+pub fn CaseFolder.drafted_edition(self) -> Edition? {
+  decode(try read_if_there("{@path}/draft/edition.json"), "draft/edition.json")
 }
 
-pub fn CaseFolder.save_ready(self, edition: Edition, filing_list: Str) {
+// The same, with all of the draft's files.
+pub fn CaseFolder.ready_draft(self) -> Draft? {
+  record = try read_if_there("{@path}/draft/edition.json")
+  Draft {
+    edition: decode(record, "draft/edition.json"),
+    failures: @drafted_failures(),
+    record,
+    printed: io.read("{@path}/draft/bundle.txt"),
+    filing_list: io.read("{@path}/draft/filing-list.txt"),
+  }
+}
+
+// Earlier versions wrote no failures.json, and a draft without gaps doesn't need it.
+fn CaseFolder.drafted_failures(self) -> Failures {
+  saved = read_if_there("{@path}/draft/failures.json") else return Failures {}
+  json.decode_saved<Failures>(saved) catch e {
+    fail error.other("draft/failures.json is damaged: {e}")
+  }
+}
+
+pub fn CaseFolder.save_ready(self, edition: Edition, failures: Failures, filing_list: Str) {
   bundle = typeset.print_bundle(edition.bundle)
   record = json.encode(edition)
+  reasons = json.encode(failures)
   @replace_draft([
     ("bundle.txt", bundle),
     ("filing-list.txt", filing_list),
     ("edition.json", record),
+    ("failures.json", reasons),
   ])
 }
 

@@ -1,5 +1,6 @@
 // Sends documents to the converters, many at once, and collects what has come back by a cutoff.
 import backoff
+import json { Json }
 import tasks
 import ./appeal { Document }
 import ./numbering { Pages }
@@ -20,6 +21,20 @@ pub table Failure | reason: Str {
 }
 
 pub type Outcome = converted(Pages) | failed(Failure)
+
+// Why each of a draft's missing documents is missing.
+pub data Failures { by_id: Map<Text, Failure> = Map() }
+
+pub Failures is Json { is_saved = true }
+
+pub fn Failures.among(outcomes: Map<Text, Outcome>) -> Failures {
+  var failures = Failures {}
+  for id, outcome in outcomes {
+    if outcome is :failed(failure) { failures.by_id[id] = failure }
+  }
+
+  failures
+}
 
 // Returns each document's outcome by its id, within `time_allowed`. Essential documents
 // get the converters first, so that exhibits which hang can't keep them waiting.

@@ -7,7 +7,7 @@ import system
 import tasks
 import ./appeal { Case, Document }
 import ./case_folder { CaseFolder }
-import ./conversion { Converter, Outcome }
+import ./conversion { Converter, Failures, Outcome }
 import ./deadline
 import ./planning
 import ./report
@@ -39,7 +39,7 @@ Build is cli.Cli {
 claim before CaseFolder.mark_sent(_, draft) {
   last CaseFolder.read_case returned case
     and last CaseFolder.last_sent returned sent
-    and last sending.refusal(case.appeal, sent, draft) returned none
+    and last sending.refusal(case, sent, draft) returned none
 }
 
 // Nothing else changes the folder, so nothing writes to an edition that has been sent.
@@ -82,7 +82,7 @@ fn build(path: Path, options: Build) -> u8 {
   (exit_code, text) = match verdict.decide(case, sent, outcomes) {
     :ready(settled) => {
       filing_list = report.filing_list(case, sent, settled, outcomes)
-      folder.save_ready(settled.edition, filing_list)
+      folder.save_ready(settled.edition, Failures.among(outcomes), filing_list)
       (u8(0), filing_list)
     }
     :nothing_new(last) => {
@@ -108,12 +108,12 @@ fn build(path: Path, options: Build) -> u8 {
 
 // A draft that can't be read mustn't stop the build that replaces it.
 fn drafted_outcomes(folder: CaseFolder, case: Case) -> Map<Text, Outcome> {
-  draft = folder.ready_draft() catch e {
+  draft = folder.drafted_edition() catch e {
     io.print_error("bundle: not using the last draft: {e}")
     return Map()
   }
 
-  planning.drafted_outcomes(case, (draft else return Map()).edition)
+  planning.drafted_outcomes(case, draft else return Map())
 }
 
 fn show_progress(document: Document, outcome: Outcome) {
@@ -136,7 +136,7 @@ fn send(path: Path) -> u8 {
     return io.report(exit_not_ready, "bundle: not sent: no draft is ready")
   }
 
-  if sending.refusal(case.appeal, sent, draft) is some(refusal) {
+  if sending.refusal(case, sent, draft) is some(refusal) {
     return io.report(exit_not_ready, "bundle: not sent: {refusal.message}, so build it again")
   }
 

@@ -236,6 +236,54 @@ test "a draft that's out of date, or has been tampered with, isn't sent" with sc
   })
 }
 
+test "a draft whose gap marks have been changed isn't sent until it's built again" with scenarios {
+  with_case(usual_case(hangs), () => {
+    list = run_command(build_command).stdout
+    write_file(
+      "case/draft/filing-list.txt",
+      each(
+        "",
+        "{list.cut_text("\nGaps").0}",
+        list.replace("GAP: ", ""),
+        list.replace("5  gp:", "6  gp:"),
+        list.replace("hadn't", "had"),
+      ),
+    )
+    expect run_command("send case")
+      == not_sent("draft/filing-list.txt has been edited, so build it again")
+
+    build_and_send()
+    expect read_file("case/sent-1/filing-list.txt") == list
+  })
+}
+
+test "a draft isn't sent even if all of its files were edited to agree" with scenarios {
+  with_case(usual_case(hangs), () => {
+    expect run_command(build_command).exit_code == 0
+    (was, now) = each(("and page 7", "and page 6"), ("GAP: ", "See: "), ("monday", "sunday"))
+    for name in ["edition.json", "bundle.txt", "filing-list.txt"] {
+      edited = text_of("case/draft/" + name).replace(was, now)
+
+      // The record's copy of case.json stays as it was.
+      write_file("case/draft/" + name, edited.replace(`"text":["sunday"`, `"text":["monday"`))
+    }
+
+    expect run_command("send case") == not_sent(not_as_built)
+  })
+}
+
+const not_as_built = "the draft's records aren't what a build makes of case.json, so build it again"
+
+test "a draft with no failures.json is sent only if it has no gaps" with scenarios {
+  has_gap = each(true, false)
+  with_case(usual_case(if has_gap { hangs } else { "" }), () => {
+    expect run_command(build_command).exit_code == 0
+    remove_file("case/draft/failures.json")
+    result = run_command("send case")
+    expect if has_gap { result == not_sent(not_as_built) } else { result.exit_code == 0 }
+  })
+}
+
 test "a sent record that's damaged or missing stops a build, and renumbers nothing" with scenarios {
   with_case(usual_case(""), () => {
     build_and_send()
