@@ -68,9 +68,20 @@ pub data Range { from: PageInDocument, to: PageInDocument } where from <= to
 
 // An appeal whose ids are all different, and whose argument cites only those.
 pub type Case { pub readonly appeal: Appeal, pub readonly paragraphs: List<List<Piece>> }
+  claim every later, document in @appeal.documents {
+    every earlier in 0..later { @appeal.documents[earlier].id != document.id }
+  }
+
+pub spec fn Case.cites(self, id: Str) -> Bool {
+  any paragraph in @paragraphs {
+    any piece in paragraph { piece is :citation(citation) and citation.id == id }
+  }
+}
 
 // The numbers of the paragraphs that cite a document.
 pub fn Case.paragraphs_citing(self, id: Str) -> List<Int> {
+  claim result.is_empty() == not @cites(id)
+
   var numbers = List<Int>()
   for at, paragraph in @paragraphs {
     if paragraph.any(piece => piece is :citation(cited) and cited.id == id) { numbers.push(at + 1) }

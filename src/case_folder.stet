@@ -39,6 +39,7 @@ pub fn CaseFolder.read_case(self) -> Case {
 // A record that can't be read is a failure. Taking it for "never sent" would renumber the bundle.
 pub fn CaseFolder.last_sent(self) -> Edition? {
   claim if succeeds and result is none { CaseFolder.last_sent_record returned none }
+  claim if succeeds and result is some(last) { last.is_sound() }
 
   record = try @last_sent_record()
   edition = decode(record, "last-sent.json")

@@ -35,6 +35,15 @@ Build is cli.Cli {
   deadline as "--deadline WHEN", converters as "--converters N"
 }
 
+// A draft is the edition that `decide` made of what the folder held, with its own filing list.
+claim before CaseFolder.save_ready(_, edition, _, filing_list) {
+  last CaseFolder.read_case returned case
+    and last CaseFolder.last_sent returned sent
+    and last verdict.decide(case, sent, _) returned :ready(settled)
+    and edition == settled.edition
+    and last report.filing_list(case, sent, settled, _) returned filing_list
+}
+
 // A draft is only fixed once it has passed the last check, against what the folder held just then.
 claim before CaseFolder.mark_sent(_, draft) {
   last CaseFolder.read_case returned case

@@ -289,11 +289,13 @@ test "a sent record that's damaged or missing stops a build, and renumbers nothi
     build_and_send()
     if each(true, false) { remove_file("case/last-sent.json") }
     record = "case/sent-1/edition.json"
-    match each(0..5) {
+    match each(0..7) {
       0 => remove_file(record)
       1 => write_file(record, "\{")
       2 => write_file(record, text_of(record).replace(`"base":5`, `"base":4`))
       3 => write_file(record, text_of(record).replace(`{"argument":1}`, `{"argument":0}`))
+      4 => write_file(record, text_of(record).replace(`"document":"gp"`, `"document":"diary"`))
+      5 => write_file(record, text_of(record).replace(`"document":"gp"`, `"index":2`))
       else => write_file(record, text_of(record).replace(`"number":1`, `"number":2`))
     }
 

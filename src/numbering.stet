@@ -114,6 +114,25 @@ pub fn Bundle.find(self, part: Part) -> read Section? {
   @sections[try @position_of(part)]
 }
 
+pub spec fn Bundle.has_each_part_once(self) -> Bool {
+  every later in 0..@sections.size {
+    every earlier in 0..later {
+      @sections[earlier].content.part != @sections[later].content.part
+    }
+  }
+}
+
+pub fn Bundle.repeats_a_part(self) -> Bool {
+  claim result == not @has_each_part_once()
+
+  var seen = Set<Part>()
+  for section in @sections {
+    if not seen.add(section.content.part) { return true }
+  }
+
+  false
+}
+
 // Adds pages at the back, with the next plain numbers. This is for a bundle that hasn't been sent.
 pub fn Bundle.append(edit self, take content: Content) {
   claim @sections.size == (old @sections).size + 1

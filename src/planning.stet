@@ -14,7 +14,30 @@ type EditionNumber = Int where it >= 1
 pub Edition is Json { is_saved = true }
 
 // Whether a later edition can be built on this one. A record that was edited by hand may fail this.
-pub fn Edition.is_well_formed(self) -> Bool { @bundle.has(:index(1)) and @bundle.has(:argument(1)) }
+pub fn Edition.is_well_formed(self) -> Bool {
+  claim result == @is_sound()
+
+  @bundle.has(:index(1))
+    and @bundle.has(:argument(1))
+    and not @bundle.repeats_a_part()
+    and @bundle.sections.all(section => not is_later(section.content.part, @number))
+}
+
+pub spec fn Edition.is_sound(self) -> Bool { can_be_built_on(@bundle, @number) }
+
+pub spec fn can_be_built_on(bundle: Bundle, edition: EditionNumber) -> Bool {
+  bundle.has(:index(1))
+    and bundle.has(:argument(1))
+    and bundle.has_each_part_once()
+    and every section in bundle.sections { not is_later(section.content.part, edition) }
+}
+
+fn is_later(part: Part, edition: EditionNumber) -> Bool {
+  match part {
+    :index(number) | :argument(number) => number > edition
+    :document(_) | :gap(_) => false
+  }
+}
 
 // A document or a gap sheet, and the part that it follows.
 pub data Exhibit { content: Content, follows: Part }
@@ -26,6 +49,30 @@ pub data Plan {
   sent: Bundle,  // This is empty for the first edition.
   has_argument: Bool,
   exhibits: List<Exhibit>,
+}
+
+pub spec fn Plan.adds(self, part: Part) -> Bool {
+  part == :index(@edition)
+    or (@has_argument and part == :argument(@edition))
+    or any exhibit in @exhibits { exhibit.content.part == part }
+}
+
+// Nothing that the plan adds is in the bundle already, or is added twice.
+pub spec fn Plan.is_sound(self) -> Bool {
+  are_new(@exhibits, @sent)
+    and if @edition == 1 {
+      @sent.sections.is_empty() and @has_argument
+    } else {
+      can_be_built_on(@sent, @edition - 1)
+    }
+}
+
+spec fn are_new(exhibits: [Exhibit], sent: Bundle) -> Bool {
+  every later, exhibit in exhibits {
+    exhibit.content.part is :document(_) | :gap(_)
+      and not sent.has(exhibit.content.part)
+      and every earlier in 0..later { exhibits[earlier].content.part != exhibit.content.part }
+  }
 }
 
 // The documents that have to be converted. Those that have been sent keep the pages that they had.
@@ -62,7 +109,8 @@ pub fn drafted_outcomes(case: Case, draft: Edition) -> Map<Text, Outcome> {
 
 // `outcomes` has an entry for each of the unsent documents.
 pub fn Plan.new(case: Case, sent: Edition?, outcomes: Map<Text, Outcome>) -> Plan {
-  claim result.case == case
+  proved require if sent is some(last) { last.is_sound() }
+  claim result.case == case and result.is_sound()
   claim if sent is some(last) {
     result.sent == last.bundle
   } else {
@@ -73,15 +121,21 @@ pub fn Plan.new(case: Case, sent: Edition?, outcomes: Map<Text, Outcome>) -> Pla
     provides(result.sent, result.exhibits, document, outcomes)
   }
 
+  claim if sent is some(last) and not result.has_argument {
+    case.appeal.argument == last.appeal.argument and every exhibit in result.exhibits {
+      not (exhibit.content.part is :document(id) | :gap(id) and case.cites(id))
+    }
+  }
+
   last = sent else {
     exhibits = new_exhibits(case, Bundle.new(), outcomes)
     return Plan { case, edition: 1, sent: Bundle.new(), has_argument: true, exhibits }
   }
 
-  // The argument is issued again if it was reworded, or if a gap that it cites has been filled.
+  // The argument is issued again if it was reworded, or cites something that this edition adds.
   exhibits = new_exhibits(case, last.bundle, outcomes)
   has_argument = case.appeal.argument != last.appeal.argument or exhibits.any(exhibit => {
-    exhibit.content.part is :document(id) and not case.paragraphs_citing(id).is_empty()
+    exhibit.content.part is :document(id) | :gap(id) and not case.paragraphs_citing(id).is_empty()
   })
 
   Plan { case, edition: last.number + 1, sent: last.bundle, has_argument, exhibits }
@@ -113,9 +167,17 @@ pub spec fn provides(
 // A document goes behind its own gap sheet, or else behind the one before it in the case file.
 fn new_exhibits(case: Case, sent: Bundle, outcomes: Map<Text, Outcome>) -> List<Exhibit> {
   claim every document in case.appeal.documents { provides(sent, result, document, outcomes) }
+  claim are_new(result, sent)
 
   var exhibits = List<Exhibit>(), previous = Part.argument(1)
-  for document in case.appeal.documents {
+  for at, document in case.appeal.documents {
+    invariant every exhibit in exhibits {
+      every later in at..case.appeal.documents.size {
+        exhibit.content.part != :document(case.appeal.documents[later].id)
+          and exhibit.content.part != :gap(case.appeal.documents[later].id)
+      }
+    }
+
     if sent.has(:document(document.id)) {
       previous = :document(document.id)
       continue

@@ -89,3 +89,15 @@ pub fn refer(bundle: Bundle, citation: Citation) -> Reference? {
   if range.to > bundle.sections[at].size() { return none }
   :pages(span_of(bundle, at, range.from, range.to))
 }
+
+// Pages that are added for other documents don't change a citation's reference.
+pub proof fn reference_stays(sent: Bundle, next: Bundle, citation: Citation) {
+  require next.has_each_part_once() and next.only_adds_to(sent)
+  require every section in next.sections {
+    if section.content.part is :document(id) | :gap(id) and id == citation.id {
+      sent.sections.has(section)
+    }
+  }
+
+  claim refer(next, citation) == refer(sent, citation)
+}

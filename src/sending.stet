@@ -27,6 +27,8 @@ pub table Refusal | message: LogLine {
 }
 
 pub fn refusal(case: Case, sent: Edition?, draft: Draft) -> Refusal? {
+  proved require if sent is some(last) { last.is_sound() }
+
   claim if result is none {
     every document in case.appeal.documents {
       if document.essential { draft.edition.bundle.has(:document(document.id)) }

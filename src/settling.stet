@@ -2,18 +2,23 @@
 // their lengths move those numbers, and longer numbers can lengthen them in turn.
 import ./front_matter { argument_pages, index_pages }
 import ./numbering { Bundle, Content, Pages, Part }
-import ./planning { Edition, Plan }
+import ./planning { Edition, Plan, can_be_built_on }
 
 pub data Settled { edition: Edition, rounds: Int }
 
-// The bundle has each of the plan's exhibits, and leaves the sent pages as they were.
+// The bundle has the plan's parts and no others, and leaves the sent pages as they were.
 pub spec fn follows_plan(bundle: Bundle, plan: Plan) -> Bool {
   (plan.sent.sections.is_empty() or bundle.only_adds_to(plan.sent))
+    and (every section in bundle.sections {
+      plan.sent.sections.has(section) or plan.adds(section.content.part)
+    })
     and every exhibit in plan.exhibits { bundle.holds(exhibit.content.part, exhibit.content.pages) }
 }
 
 fn lay_out(plan: Plan, index: Pages, argument: Pages) -> Bundle {
+  proved require plan.is_sound()
   claim follows_plan(result, plan)
+  claim can_be_built_on(result, plan.edition)
   claim result.holds(:index(plan.edition), index)
   claim if plan.has_argument { result.holds(:argument(plan.edition), argument) }
 
@@ -31,11 +36,25 @@ fn lay_out(plan: Plan, index: Pages, argument: Pages) -> Bundle {
     place(edit bundle, plan, new_argument, follows: :argument(1))
   }
 
-  for exhibit in plan.exhibits { place(edit bundle, plan, exhibit.content, exhibit.follows) }
+  for at, exhibit in plan.exhibits {
+    invariant can_be_built_on(bundle, plan.edition)
+    invariant every later in at..plan.exhibits.size {
+      not bundle.has(plan.exhibits[later].content.part)
+    }
+
+    place(edit bundle, plan, exhibit.content, exhibit.follows)
+  }
+
   bundle
 }
 
 fn place(edit bundle: Bundle, plan: Plan, content: Content, follows: Part) {
+  proved require bundle.has_each_part_once() and not bundle.has(content.part)
+  claim bundle.has_each_part_once()
+  claim every section in bundle.sections {
+    section.content == content or (old bundle.sections).has(section)
+  }
+
   claim bundle.holds(content.part, content.pages)
   claim every section in old bundle.sections { bundle.sections.has(section) }
   claim if not plan.sent.sections.is_empty() { bundle.only_adds_to(old bundle) }
@@ -46,13 +65,20 @@ fn place(edit bundle: Bundle, plan: Plan, content: Content, follows: Part) {
 
 // The bundle with an empty page each for its new index and argument. It has the right exhibits, but
 // not yet the right numbers.
-pub fn rough_bundle(plan: Plan) -> Bundle { lay_out(plan, [[]], [[]]) }
+pub fn rough_bundle(plan: Plan) -> Bundle {
+  proved require plan.is_sound()
+
+  lay_out(plan, [[]], [[]])
+}
 
 // Writes the index and the argument again and again, until they're the ones that were numbered.
 // A round only lengthens them if the last one made some number longer, so there are few.
 pub fn settle(plan: Plan) -> Settled {
+  proved require plan.is_sound()
   spec final = result.edition.bundle
   claim follows_plan(final, plan)
+  claim result.edition.is_sound()
+  claim result.edition.number == plan.edition and result.edition.appeal == plan.case.appeal
 
   // The index and the argument in the bundle are the ones written from its own, final numbers.
   claim final.holds(:index(plan.edition), index_pages(plan.case, final, plan.edition))

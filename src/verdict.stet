@@ -1,6 +1,7 @@
 // Decides whether a bundle can be filed, from whatever the converters returned in time.
-import ./appeal { Case, Document }
+import ./appeal { Case, Citation, Document }
 import ./conversion { Failure, Outcome }
+import ./front_matter { argument_pages, index_pages }
 import ./numbering { Bundle }
 import ./planning { Edition, Plan, outcome_of }
 import ./references
@@ -24,6 +25,12 @@ pub type Problem =
 
 // `sent` is the last edition that was sent, and `outcomes` has an entry for each unsent document.
 pub fn decide(case: Case, sent: Edition?, outcomes: Map<Text, Outcome>) -> Verdict {
+  proved require if sent is some(last) { last.is_sound() }
+
+  // No part is in the bundle twice, and the next run will accept this edition's record.
+  claim if result.bundle() is some(bundle) { bundle.has_each_part_once() }
+  claim if result is :ready(settled) { settled.edition.is_sound() }
+
   // Unless it says "not ready", no essential document is missing, and no other is missing unmarked.
   claim if result.bundle() is some(bundle) {
     every document in case.appeal.documents {
@@ -46,6 +53,36 @@ pub fn decide(case: Case, sent: Edition?, outcomes: Map<Text, Outcome>) -> Verdi
     settled.edition.bundle.only_adds_to(last.bundle)
   }
 
+  claim if result is :ready(settled) {
+    settled.edition.appeal == case.appeal and settled.edition.number == (sent?.number else 0) + 1
+  }
+
+  // The new index, and any new argument, are the ones written from the bundle's final numbers.
+  claim if result is :ready(Settled { edition: Edition { number, bundle, .. }, .. }) {
+    bundle.holds(:index(number), index_pages(case, bundle, number))
+  }
+
+  claim if result is :ready(Settled { edition: Edition { number, bundle, .. }, .. })
+      and bundle.has(:argument(number)) {
+    bundle.holds(:argument(number), argument_pages(case, bundle, number))
+  }
+
+  // An argument that isn't issued again has the same words, and its references are still the same.
+  claim if result is :nothing_new(edition) {
+    sent == edition and case.appeal.argument == edition.appeal.argument
+  }
+
+  claim if result is :ready(Settled { edition: Edition { number, bundle, .. }, .. })
+      and not bundle.has(:argument(number)) {
+    sent is some(last)
+      and case.appeal.argument == last.appeal.argument
+      and every citation: Citation {
+        if case.cites(citation.id) {
+          references.refer(bundle, citation) == references.refer(last.bundle, citation)
+        }
+      }
+  }
+
   plan = Plan(case, sent, outcomes)
   var problems = missing_essentials(case, plan.sent, outcomes)
   if sent is some(last) { problems += altered_documents(case, last) }
@@ -53,7 +90,16 @@ pub fn decide(case: Case, sent: Edition?, outcomes: Map<Text, Outcome>) -> Verdi
 
   if not problems.is_empty() { return :not_ready(problems) }
   if sent is some(last) and plan.adds_nothing() { return :nothing_new(last) }
-  :ready(settling.settle(plan))
+  settled = settling.settle(plan)
+  prove every citation: Citation {
+    if not plan.has_argument and case.cites(citation.id) {
+      references.refer(settled.edition.bundle, citation) == references.refer(plan.sent, citation)
+    }
+  } by {
+    references.reference_stays(plan.sent, settled.edition.bundle, citation)
+  }
+
+  :ready(settled)
 }
 
 fn missing_essentials(case: Case, sent: Bundle, outcomes: Map<Text, Outcome>) -> List<Problem> {
