@@ -83,6 +83,9 @@ pub fn decide(case: Case, sent: Edition?, outcomes: Map<Text, Outcome>) -> Verdi
       }
   }
 
+  // Nobody cites today's text of a document while the tribunal has another.
+  claim if result is not :not_ready(_) and sent is some(last) { keeps_sent_documents(case, last) }
+
   plan = Plan(case, sent, outcomes)
   var problems = missing_essentials(case, plan.sent, outcomes)
   if sent is some(last) { problems += altered_documents(case, last) }
@@ -120,8 +123,18 @@ fn missing_essentials(case: Case, sent: Bundle, outcomes: Map<Text, Outcome>) ->
   problems
 }
 
+spec fn keeps_sent_documents(case: Case, sent: Edition) -> Bool {
+  every was in sent.appeal.documents {
+    if sent.bundle.has(:document(was.id)) {
+      any now in case.appeal.documents { now.id == was.id and now.text == was.text }
+    }
+  }
+}
+
 // If such an edit were ignored, a citation of the new text would point to the old.
 fn altered_documents(case: Case, sent: Edition) -> List<Problem> {
+  claim if result.is_empty() { keeps_sent_documents(case, sent) }
+
   sent.appeal.documents.filter_map(was => {
     if not sent.bundle.has(:document(was.id)) { return none }
     now = case.appeal.documents.first_where(document => document.id == was.id)
