@@ -491,18 +491,6 @@ fn expect_references(sheets: [Sheet], filing_list: Str, id: Str, story: Story, i
   }
 }
 
-fn expect_numbering(sheets: [Sheet], sent: [Sheet]) {
-  for at in 1..sheets.size { expect sheets[at - 1].order() < sheets[at].order() }
-  expect sent.all(sheet => sheets.has(sheet))
-  for at, sheet in sheets {
-    if sent.is_empty() {
-      expect sheet.number == "{at + 1}"
-    } else {
-      expect sent.has(sheet) or sheet.order().1 > 0
-    }
-  }
-}
-
 fn follow_stories(stories: [Story], height: Int, sends: [Bool; 4]) {
   with_case("", () => {
     var sent = List<Sheet>()
@@ -524,7 +512,9 @@ fn follow_stories(stories: [Story], height: Int, sends: [Bool; 4]) {
 
       // If there's nothing new, what was sent has to be right still.
       sheets = if printed is some(text) { reader.sheets(text) } else { copy sent }
-      expect_numbering(sheets, sent)
+      reader.expect_numbering(sheets, sent)
+      reader.expect_indexes(sheets)
+      reader.expect_filing_list(result.stdout, sheets, sent)
       for at, story in stories {
         if round < story.listed_from { continue }
         expect_references(sheets, result.stdout, "d{at}", story, round >= story.converts_from)

@@ -34,3 +34,113 @@ pub fn latest(all: [Sheet], name: Str) -> Text {
   last = all.last_where(sheet => sheet.title.starts_with(name)) else panic("there is one")
   all.filter(sheet => sheet.title == last.title).map(sheet => sheet.body).join(" ") + " "
 }
+
+pub fn expect_numbering(sheets: [Sheet], sent: [Sheet]) {
+  for at in 1..sheets.size { expect sheets[at - 1].order() < sheets[at].order() }
+  expect sent.all(sheet => sheets.has(sheet))
+  for at, sheet in sheets {
+    if sent.is_empty() {
+      expect sheet.number == "{at + 1}"
+    } else {
+      expect sent.has(sheet) or sheet.order().1 > 0
+    }
+  }
+}
+
+// The sheets that a reader finds at "7" or "7-9B".
+pub fn turn_to(all: [Sheet], numbers: Str) -> List<Sheet> {
+  (first, last) = numbers.cut('-')
+  from = all.find_where(sheet => sheet.number == first) else return []
+  to = all.find_where(sheet => sheet.number == (last else first)) else return []
+  if from <= to { copy all[from..to + 1] } else { [] }
+}
+
+pub fn titled(all: [Sheet], title: Str) -> List<Sheet> { all.filter(sheet => sheet.title == title) }
+
+// A line of an index or a filing list, with any lines that it runs on to.
+data Row { numbers: Text, text: Text }
+
+fn rows(lines: [Text]) -> List<Row> {
+  var found = List<Row>()
+  for line in lines {
+    if line.get(0) is some(first) and first.is_digit() {
+      (numbers, text) = line.cut(' ')
+      found.push(Row { numbers, text: (text else "").trim() })
+    } else if line.starts_with(" ") {
+      found[found.size - 1].text += " {line.trim()}"
+    }
+  }
+
+  found
+}
+
+fn lines_of(text: Str) -> List<Text> { text.lines().map(line => "{line}") }
+
+fn edition_of(title: Str) -> Int {
+  (title.cut_text(", edition ").1 else return 1).to_int() else panic("it's a number")
+}
+
+// The sheets that a reader should go to in place of those with this title, if there are any.
+fn replacement(all: [Sheet], title: Str) -> List<Sheet> {
+  if title.strip_prefix("GAP: ") is some(missing) { return titled(all, missing) }
+
+  name = title.cut(',').0
+  newest = all
+      .filter(sheet => sheet.title.starts_with("{name}, edition "))
+      .max_by(sheet => edition_of(sheet.title))
+    else return []
+  if newest.title == title { [] } else { titled(all, newest.title) }
+}
+
+// Follows each row of each index. The newest lists every sheet, and says which have been replaced.
+pub fn expect_indexes(all: [Sheet]) {
+  titles = Set.of(all.map(sheet => sheet.title).filter(title => title.starts_with("Index")))
+  expect not titles.is_empty()
+  for index in titles {
+    is_newest = replacement(all, index).is_empty()
+    var listed = List<Sheet>()
+    for row in rows(titled(all, index).flat_map(sheet => copy lines_of(sheet.whole)[2..])) {
+      (title, pointer) = row.text.cut_text(". Replaced by ")
+      found = turn_to(all, row.numbers)
+      expect not found.is_empty() and found == titled(all, title)
+      listed += found
+      if not is_newest { continue }
+
+      newer = replacement(all, title)
+      expect (pointer is none) == newer.is_empty()
+      if pointer is some(words) {
+        expect turn_to(all, (words.cut(' ').1 else "").trim_suffix(".")) == newer
+      }
+    }
+
+    if is_newest { expect listed == all }
+  }
+}
+
+// A clerk who follows the list files just the new sheets, and is told of each gap that's open.
+pub fn expect_filing_list(list: Str, all: [Sheet], sent: [Sheet]) {
+  (to_file, gap_list) = list.cut_text("\nGaps\n")
+  var filed = List<Sheet>()
+  for row in rows(lines_of(to_file.cut_text("\n\n").1 else "")) {
+    found = turn_to(all, row.numbers)
+    expect not found.is_empty() and found == titled(all, row.text)
+    filed += found
+  }
+
+  expect filed == all.filter(sheet => not sent.has(sheet))
+
+  gaps = all.filter(
+    sheet => sheet.title.starts_with("GAP: ") and replacement(all, sheet.title).is_empty()
+  )
+  marks = rows(lines_of(gap_list else ""))
+  expect marks.map(row => row.numbers) == gaps.map(sheet => sheet.number)
+
+  // In these tests, a document's title begins with its id.
+  for at, row in marks {
+    expect gaps[at].title.starts_with("GAP: {row.text.cut(':').0} ")
+  }
+
+  if not filed.is_empty() {
+    expect list.contains("READY: {filed.size} page") and list.contains(", {gaps.size} gap")
+  }
+}
