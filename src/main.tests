@@ -5,6 +5,7 @@ import server/scenarios {
   run_command, write_file,
 }
 
+import ./history
 import ./reader { Sheet }
 
 const build_command = "build case --deadline 10s"
@@ -542,4 +543,14 @@ test "the same holds when one edition only fills a gap, and a later one fills a 
     }
   )
   follow_stories(stories, each(1, 4, 9), [true, each(true, false), true, true])
+}
+
+// A slow test gets few generated inputs, so these seeds are listed, and all of them always run.
+test "however the case file is edited, each verdict and bundle is the model's" with scenarios {
+  seed = each(0..500)
+  with_case("", () => history.follow(seed))
+}
+
+test "the same holds for new seeds, of which `--for` tries more" (seed: u32) with scenarios {
+  with_case("", () => history.follow(seed))
 }

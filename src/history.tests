@@ -1,0 +1,235 @@
+// Random histories of an appeal, checked against a model that shares no code with the program.
+import random { Rng }
+import server/scenarios { read_file, run_command, write_file }
+import ./reader { Sheet }
+
+// A document. Each of its lines says where it belongs, as "d3v2i1l4" does: that's line 4 of item 1
+// in version 2 of document 3.
+data Paper {
+  id: Text,
+  version: Int = 1,
+  item_lengths: List<Int>,
+  essential: Bool,
+  converts: Bool,
+  citation: Citation,
+}
+
+type Citation = uncited | whole | range(from: Int, to: Int)
+
+// This is long enough that some rows of the index run on.
+fn Paper.title(self) -> Text { "{@id} on walking to the corner shop" }
+
+fn Paper.items(self) -> List<List<Text>> {
+  List.filled_by(@item_lengths.size, item => {
+    List.filled_by(@item_lengths[item], line => "{@id}v{@version}i{item + 1}l{line + 1}")
+  })
+}
+
+// The words on each page.
+fn Paper.pages(self, height: Int) -> List<Text> {
+  @items().flat_map(lines => lines.chunks(height).map(page => page.join(" ")))
+}
+
+fn Paper.json(self) -> Text {
+  text = @items().map(lines => "\"{lines.join(`\n`)}\"").join(",")
+  ending = if @converts { "converts" } else if @version % 2 == 0 { "hangs" } else { "rejects" }
+  "\{\"id\":\"{@id}\",\"title\":\"{@title()}\",\"kind\":\"form\",\"essential\":{@essential},"
+    + "\"text\":[{text}],\"stand_in\":\{\"ending\":\"{ending}\"}}"
+}
+
+data CaseFile { papers: List<Paper> = [], height: Int = 4, wording: Int = 1, next_id: Int = 1 }
+
+// The order is by id, so that moving a document doesn't reword the argument.
+fn CaseFile.argument(self) -> Text {
+  var words = "Wording {@wording}."
+  for paper in @papers.sorted_by(paper => paper.id) {
+    match paper.citation {
+      :uncited => {}
+      :whole => words += " {paper.id} is at \{{paper.id}};"
+      :range(from, to) if from == to => words += " {paper.id} is at \{{paper.id}:{from}};"
+      :range(from, to) => words += " {paper.id} is at \{{paper.id}:{from}-{to}};"
+    }
+  }
+
+  words
+}
+
+fn CaseFile.json(self) -> Text {
+  "\{\"title\":\"Appeal\",\"lines_per_page\":{@height},\"argument\":[\"{@argument()}\"],"
+    + "\"documents\":[{@papers.map(paper => paper.json()).join(",")}]}"
+}
+
+// A few documents are long enough to run past the suffix Z.
+fn random_lengths(edit rng: Rng) -> List<Int> {
+  items = if rng.below(15) == 0 { 28 } else { 1 + rng.below(4) }
+  List.filled_by(items, _ => 1 + rng.below(5))
+}
+
+// A few citations end one page too late.
+fn random_citation(edit rng: Rng, pages: Int) -> Citation {
+  from = 1 + rng.below(pages)
+  match rng.below(20) {
+    0..=6 => :uncited
+    7..=9 => :whole
+    10 => :range(from, pages + 1)
+    else => :range(from, from + rng.below(pages - from + 1))
+  }
+}
+
+fn CaseFile.add_paper(edit self, edit rng: Rng) {
+  var paper = Paper {
+    id: "d{@next_id}",
+    item_lengths: random_lengths(edit rng),
+    essential: rng.below(8) == 0,
+    converts: rng.below(5) < 3,
+    citation: :uncited,
+  }
+
+  paper.citation = random_citation(edit rng, paper.pages(@height).size)
+  @papers.insert(rng.below(@papers.size + 1), paper)
+  @next_id += 1
+}
+
+type Change =
+  | add
+  | remove
+  | reorder
+  | rewrite
+  | cite
+  | reword
+  | resize_pages
+  | flip_essential
+  | break_converter
+  | mend_converter
+
+fn CaseFile.change(edit self, edit rng: Rng) {
+  if @papers.is_empty() { return @add_paper(edit rng) }
+
+  at = rng.below(@papers.size)
+  match Change.all[rng.below(Change.all.size)] {
+    :add => @add_paper(edit rng)
+    :remove => _ = @papers.remove(at)
+    :reorder => rng.shuffle(edit @papers)
+    :rewrite => {
+      @papers[at].version += 1
+      if rng.below(2) == 0 { @papers[at].item_lengths = random_lengths(edit rng) }
+    }
+    :cite => @papers[at].citation = random_citation(edit rng, @papers[at].pages(@height).size)
+    :reword => @wording += 1
+    :resize_pages => @height = 1 + rng.below(9)
+    :flip_essential => @papers[at].essential = not @papers[at].essential
+    :break_converter => @papers[at].converts = false
+    :mend_converter =>
+      @papers[@papers.find_where(paper => not paper.converts) else at].converts = true
+  }
+}
+
+// What an edition should hold: the words on each page of each document that isn't missing.
+data Model { case: CaseFile, pages: Map<Text, List<Text>> }
+
+fn Model.paper(self, id: Str) -> Paper? {
+  if @pages.has(id) { @case.papers.first_where(paper => paper.id == id) } else { none }
+}
+
+fn Model.new(case: CaseFile, sent: Model?, draft: Model?) -> Model {
+  var pages = if sent is some(last) { copy last.pages } else { Map<Text, List<Text>>() }
+  for paper in case.papers {
+    is_drafted = draft is some(last)
+      and last.case.height == case.height
+      and last.paper(paper.id)?.version == paper.version
+      and last.paper(paper.id)?.item_lengths == paper.item_lengths
+    if not pages.has(paper.id) and (paper.converts or is_drafted) {
+      pages[paper.id] = paper.pages(case.height)
+    }
+  }
+
+  Model { case, pages }
+}
+
+fn Model.is_ready(self, sent: Model?) -> Bool {
+  if sent is some(last)
+      and last.pages.any((id, _) => @paper(id)?.version != last.paper(id)?.version) {
+    return false
+  }
+
+  @case.papers.all(paper => match @pages.get(paper.id) {
+    some(pages) => not (paper.citation is :range(_, to) and to > pages.size)
+    none => not paper.essential
+  })
+}
+
+fn Model.adds_to(self, sent: Model, sheets: [Sheet]) -> Bool {
+  @case.argument() != sent.case.argument()
+    or @pages != sent.pages
+    or @case.papers.any(paper => not sheets.any(sheet => sheet.title.contains(paper.title())))
+}
+
+fn Model.expect_documents_and_citations(self, sheets: [Sheet]) {
+  argument = reader.latest(sheets, "Argument")
+  expect argument.contains(" Wording {@case.wording}. ")
+  for paper in @case.papers {
+    own = reader.titled(sheets, "{paper.title()} (form)")
+    gap = reader.titled(sheets, "GAP: {paper.title()} (form)")
+    expect own.map(sheet => sheet.body) == (@pages.get(paper.id) else [])
+    expect if own.is_empty() { gap.size == 1 } else { gap.size <= 1 }
+
+    rest = argument.cut_text(" {paper.id} is at ").1
+    expect (rest is none) == (paper.citation is :uncited)
+    reference = (rest else continue).cut(';').0
+    if own.is_empty() {
+      expect reference == "[missing: see the gap at page {gap[0].number}]"
+    } else {
+      cited = if paper.citation is :range(from, to) { own[from - 1..to] } else { own[..] }
+      expect reference == "{if cited.size == 1 { "page" } else { "pages" }} {reader.span(cited)}"
+    }
+  }
+
+  // Nothing is left of a document that was taken out before it was sent.
+  expect sheets.count(sheet => sheet.title.starts_with("d"))
+    == @pages.values().sum(pages => pages.size)
+}
+
+fn CaseFile.expect_order(self, sheets: [Sheet]) {
+  starts =
+    @papers.filter_map(paper => sheets.find_where(sheet => sheet.title.contains(paper.title())))
+  expect starts.is_sorted()
+}
+
+// Edits case/case.json, builds and perhaps sends, ten times over.
+pub fn follow(seed: Int) {
+  var rng = random.new(seed), last_ready = CaseFile {}
+  var sent: Model? = none, draft: Model? = none, sent_sheets = List<Sheet>()
+  for _ in 0..10 {
+    // Edits that stopped the last build are undone, or most histories would get no further.
+    var case = copy last_ready
+    while case.next_id <= 3 { case.add_paper(edit rng) }
+    for _ in 0..=rng.below(3) { case.change(edit rng) }
+
+    model = Model(case, sent, draft)
+    is_ready = model.is_ready(sent)
+    has_draft = is_ready and not (sent is some(last) and not model.adds_to(last, sent_sheets))
+    draft = if has_draft { model } else { none }
+
+    write_file("case/case.json", case.json())
+    result = run_command("build case --deadline 10s")
+    printed = read_file("case/draft/bundle.txt")
+    expect result.exit_code == if is_ready { 0 } else { 1 }
+    expect (printed is not none) == has_draft
+
+    // If there's nothing new, what was sent has to be right still.
+    sheets = if printed is some(text) { reader.sheets(text) } else { copy sent_sheets }
+    if is_ready {
+      reader.expect_numbering(sheets, sent_sheets)
+      reader.expect_indexes(sheets)
+      reader.expect_filing_list(result.stdout, sheets, sent_sheets)
+      model.expect_documents_and_citations(sheets)
+      if sent is none { case.expect_order(sheets) }
+      last_ready = case
+    }
+
+    if rng.below(2) == 0 {
+      expect run_command("send case").exit_code == if has_draft { 0 } else { 1 }
+      if has_draft { (sent, draft, sent_sheets) = (model, none, sheets) }
+    }
+  }
+}
