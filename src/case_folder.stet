@@ -69,6 +69,10 @@ fn folder_number(name: Str) -> Int? { (try name.strip_prefix("sent-")).parse_dig
 
 // Finishes a `mark_sent` that was stopped between its two steps.
 fn CaseFolder.finish_sending(self, record: [u8]) {
+  // Without the sync, a power cut could keep the rename and lose last-sent.json.
+  claim before io.rename_new(_, _, _) { io.sync returned _ }
+  claim never uses files except [files.read, io.sync, io.rename_new]
+
   // A draft that can't be read mustn't stop a build. If it's the sent one, `last_sent` fails.
   drafted = io.read("{@path}/draft/edition.json") catch _ { return }
   if drafted != record { return }
@@ -82,6 +86,8 @@ fn CaseFolder.finish_sending(self, record: [u8]) {
 
 // Earlier versions of this program kept no last-sent.json, and someone may have deleted it.
 fn CaseFolder.restore_last_sent_record(self) {
+  claim never uses files except [files.read, io.save_new]
+
   number = @last_folder_number() else 0
   for name in io.list_names(@path) {
     if not name.starts_with("sent-") or folder_number(name) is not none { continue }
@@ -96,7 +102,7 @@ fn CaseFolder.restore_last_sent_record(self) {
   record = io.read("{@path}/sent-{number}/edition.json")
   found = decode(record, "sent-{number}/edition.json").number
   if found != number { fail error.other("sent-{number} holds edition {found}") }
-  io.save("{@path}/last-sent.json", record)
+  io.save_new("{@path}/last-sent.json", record)
 }
 
 fn read_if_there(path: Path) -> List<u8>? {

@@ -51,6 +51,11 @@ claim before CaseFolder.mark_sent(_, draft) {
     and last sending.refusal(case, sent, draft) returned none
 }
 
+// Nobody is told to file an edition that a power cut could still undo.
+claim before announce_sent(_) {
+  CaseFolder.mark_sent returned _ or last CaseFolder.sync returned _
+}
+
 // Nothing else changes the folder, so nothing writes to an edition that has been sent.
 claim never uses files except [
   files.read,

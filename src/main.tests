@@ -398,6 +398,19 @@ test "the next run finishes a send that stopped before its rename" with scenario
   })
 }
 
+test "a sent edition that's copied back as the draft isn't sent twice" with scenarios {
+  with_case(usual_case(""), () => {
+    build_and_send()
+    for name in ["edition.json", "bundle.txt", "filing-list.txt"] {
+      write_file("case/draft/" + name, text_of("case/sent-1/" + name))
+    }
+
+    expect run_command("send case")
+      == not_sent("the draft doesn't follow on from what was last sent, so build it again")
+    expect run_command(build_command).stdout.contains("NOTHING NEW")
+  })
+}
+
 test "whatever fails, a draft is sent whole or not at all" with scenarios {
   with_case(usual_case(hangs), () => {
     if each(true, false) { build_and_send() }
