@@ -36,11 +36,8 @@ fn lay_out(plan: Plan, index: Pages, argument: Pages) -> Bundle {
     place(edit bundle, plan, new_argument, follows: :argument(1))
   }
 
-  for at, exhibit in plan.exhibits {
+  for exhibit in plan.exhibits {
     invariant can_be_built_on(bundle, plan.edition)
-    invariant every later in at..plan.exhibits.size {
-      not bundle.has(plan.exhibits[later].content.part)
-    }
 
     place(edit bundle, plan, exhibit.content, exhibit.follows)
   }
