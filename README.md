@@ -43,24 +43,48 @@ trouble, such as a mistake in case.json.
 
 ## What's proved
 
+The proofs are about runs that finish, and about the bundle's pages before they're printed.
+
 - No two pages have the same number, and the numbers rise from front to back.
+- No document, gap sheet, or edition of the index or argument is in a bundle twice.
 - The numbers worked out for a citation cover exactly the cited pages of the cited document, or its
-  gap sheet if the document is missing.
-- When settling ends, the new index and argument are the ones written from the bundle's final numbers.
+  gap sheet if the document is missing. Reading the citation and wording the reference are only tested.
+- In each draft that's saved, the new index and any new argument are the ones written from the
+  bundle's final numbers. That the writing puts the right number in each place is only tested.
+- If the argument isn't issued again, its words are those of the last sent edition's case file, and
+  each of its citations works out to the same numbers as in that edition.
 - A ready bundle has every essential document, and every other one or a gap sheet for it. A document
   that it adds has the pages that were collected for it.
-- A later edition keeps every sent page's number and words, and all the pages that it adds have suffixes.
-- `send` only fixes a draft after a check, on every call, that it has the essential documents and
-  keeps the last sent edition's pages.
+- Pages that are reused from a draft are exactly those that the document's text is set into, whatever
+  was done to the draft. Setting text into pages is only tested.
+- A later edition keeps the number and words of every page in the last sent edition's record, and all
+  the pages that it adds have suffixes. It isn't ready if a sent document's text has been changed or
+  taken out of case.json. Finding that record is only tested.
+- `send` saves the edition's record before it renames the draft, and only then says that it's fixed.
+
+## What's checked on every run
+
+- `send` only fixes a draft that has the essential documents, keeps the sent pages, and has the very
+  record, bundle.txt and filing-list.txt that a build makes. It's proved that the check can't be
+  skipped, and that passing it means this. Each gap's reason is taken on trust from failures.json.
+- The last sent edition's record has to match last-sent.json, have rising numbers, and have no part
+  twice.
+
+Two things can't be noticed. If last-sent.json is missing, as it is until this version first opens
+an older folder, the sent folders that are there are taken on trust. And once an edition is fixed,
+its bundle.txt and filing-list.txt aren't read again.
 
 ## What's only tested
 
 - Reading citations, and printing the references, the index, the headings and the filing list. A test
-  reads the printed bundles of generated histories as a judge would, and follows every citation.
-- That a bundle which should be ready is, that settling ends, and that the argument is issued again
-  when it needs to be.
-- Collecting each document's pages from the converters or the last draft, the retries and the deadline.
-- Finding the last sent edition, and that a kill, a power cut, a failing disk or a second run leaves
-  each draft and edition whole.
-- Size. With 2,000 documents and 20,000 pages, a build takes about a second beyond the converters' time.
-  That grows with the square of the number of documents, and at 30,000 it's half a minute.
+  reads the printed bundles as a judge would. It follows each citation in the newest argument, each
+  row of each index, the newest index's "Replaced by" references, and each row of the filing list.
+- That a bundle which should be ready is, that `send` accepts it, and that settling ends. Each test run
+  compares 500 random histories of ten builds with a model. They cite ranges, add, remove, reorder and
+  rewrite documents, break and mend converters, and change the page length.
+- Collecting each document's pages from the converters, the retries and the deadline.
+- Noticing that the last sent edition has been moved or edited, and that a kill, a power cut, a
+  failing disk or a second run leaves each draft and edition whole.
+- Size. With 2,000 documents and 20,000 pages, a build takes under a second beyond the converters' time.
+  That grows with the square of the number of documents, and at 30,000 it's half a minute. `send` takes
+  about as long, since it works the draft out again.
