@@ -171,6 +171,18 @@ test "whatever fails, the draft is the old one or the new one" with scenarios {
   })
 }
 
+test "a caseworker's own file in draft/ is set aside, and the build says where" with scenarios {
+  with_case(case_file("None.", []), () => {
+    write_file("case/draft/submission.odt", "A week's work.")
+    result = run_command(build_command)
+    expect read_file("case/set-aside-1/submission.odt") == "A week's work."
+    expect result.exit_code == 0
+    expect result.stderr
+      == "bundle: moved draft/submission.odt to set-aside-1/, since a build replaces draft/\n"
+    expect run_command(build_command).stderr == ""
+  })
+}
+
 test "a document that comes after sending is filed as suffixed pages" with scenarios {
   with_case(usual_case(hangs), () => {
     build_and_send()
