@@ -183,6 +183,57 @@ test "a caseworker's own file in draft/ is set aside, and the build says where" 
   })
 }
 
+table Place | folder: Str {
+  top       | "case"
+  draft     | "case/draft"
+  below     | "case/draft/my letters"
+  set_aside | "case/set-aside-1"
+}
+
+table OwnFile | file_name: Str {
+  notes       | "notes.txt"
+  hidden      | ".bundle.txt.swp"
+  look_alike  | "bundle.txt copy"
+}
+
+type Chore = save(Place, OwnFile) | build(is_ready: Bool) | send
+type Chores = List<Chore> where it.size <= 12
+
+// The text of every file in the case folder, at any depth.
+fn all_texts() -> List<Text> {
+  entries = main_host().run_function(() => {
+    io.walk("case", _ => true) catch _ { panic("it can be listed") }
+  })
+
+  entries.filter_map(entry => read_file("case/" + entry.name))
+}
+
+test "no command loses a file that a person saved in the case folder" (chores: Chores)
+    with scenarios {
+  with_case(usual_case(""), () => {
+    var saved = List<Text>()
+    for chore in chores {
+      match chore {
+        :save(place, file) => {
+          path = place.folder + "/" + file.file_name
+          if read_file(path) is not none { continue }
+          words = "My own words, number {saved.size}."
+          write_file(path, words)
+          saved.push(words)
+        }
+        :build(is_ready) => {
+          cited = if is_ready { `{gp:2}` } else { `{gp:3}` }
+          write_file("case/case.json", case_file(cited, [document("gp", "dear doctor")]))
+          expect run_command(build_command).exit_code == if is_ready { 0 } else { 1 }
+        }
+        :send => expect run_command("send case").exit_code != 2
+      }
+
+      expect Set.of(all_texts()).has_all(Set.of(saved))
+    }
+  })
+}
+
 test "a document that comes after sending is filed as suffixed pages" with scenarios {
   with_case(usual_case(hangs), () => {
     build_and_send()
