@@ -12,6 +12,15 @@ import ./planning { Edition }
 import ./sending { Draft }
 import ./typeset
 
+// All that a build ever writes in draft/.
+table DraftFile | file_name: Str {
+  bundle        | "bundle.txt"
+  filing_list   | "filing-list.txt"
+  record        | "edition.json"
+  failures      | "failures.json"
+  explanation   | "nothing-to-file.txt"
+}
+
 // An open folder, which no other run can use until this is dropped.
 pub type CaseFolder { path: Path, lock: io.Lock }
 
@@ -153,16 +162,16 @@ pub fn CaseFolder.save_ready(self, edition: Edition, failures: Failures, filing_
   record = json.encode(edition)
   reasons = json.encode(failures)
   @replace_draft([
-    ("bundle.txt", bundle),
-    ("filing-list.txt", filing_list),
-    ("edition.json", record),
-    ("failures.json", reasons),
+    (:bundle, bundle),
+    (:filing_list, filing_list),
+    (:record, record),
+    (:failures, reasons),
   ])
 }
 
 // This takes away any earlier draft's bundle, so that nobody files it by mistake.
 pub fn CaseFolder.save_explanation(self, explanation: Str) {
-  @replace_draft([("nothing-to-file.txt", explanation)])
+  @replace_draft([(:explanation, explanation)])
 }
 
 // The edition is fixed as soon as last-sent.json has it. If the rename is lost, `open` makes it.
@@ -179,7 +188,8 @@ pub fn CaseFolder.mark_sent(self, draft: Draft) {
 // Makes a rename last, if an earlier run was stopped before it could.
 pub fn CaseFolder.sync(self) { io.sync(@path) }
 
-fn CaseFolder.replace_draft(self, files: [(Str, Str)]) {
+fn CaseFolder.replace_draft(self, files: [(DraftFile, Str)]) {
+  @set_aside_other_files()
   options = system.TreeOptions {
     max_total_bytes: Size.largest(),
     mode: 0o666,
@@ -187,6 +197,36 @@ fn CaseFolder.replace_draft(self, files: [(Str, Str)]) {
   }
 
   file_trees.save_tree_with("{@path}/draft", options, (edit tree) => {
-    for (name, text) in files { tree.add_file(name, fill: add => add(text)) }
+    for (file, text) in files { tree.add_file(file.file_name, fill: add => add(text)) }
   })
+}
+
+// Replacing draft/ deletes all that's in it, so whatever a person put there is moved out first.
+// Refusing to build would be worse, since an editor's lock file could then cost the deadline.
+fn CaseFolder.set_aside_other_files(self) {
+  claim never uses files except [
+    files.read,
+    io.Folder.open_to_edit,
+    io.Folder.make_folders,
+    io.Folder.rename_new,
+  ]
+
+  // An io.Folder follows no link, so this can't take files from wherever a link leads.
+  top = io.Folder.open_to_edit(@path)
+  if top.stat("draft")?.kind != :folder { return }
+  others = top.list("draft").filter(entry => not is_draft_file(entry))
+  if others.is_empty() { return }
+
+  var number = 1
+  while top.exists("set-aside-{number}") { number += 1 }
+  aside = "set-aside-{number}"
+  top.make_folders(aside)
+  for entry in others {
+    top.rename_new("draft/{entry.name}", "{aside}/{entry.name}")
+    io.print_error("bundle: moved draft/{entry.name} to {aside}/, since a build replaces draft/")
+  }
+}
+
+fn is_draft_file(entry: io.Entry) -> Bool {
+  entry.stat.kind is :file and DraftFile.all.any(file => file.file_name == entry.name)
 }

@@ -183,6 +183,15 @@ test "a caseworker's own file in draft/ is set aside, and the build says where" 
   })
 }
 
+test "whatever fails, a file that's being set aside isn't lost" with scenarios {
+  with_case(usual_case(""), () => {
+    expect run_command(build_command).exit_code == 0
+    write_file("case/draft/submission.odt", "A week's work.")
+    _ = simulate(() => run_command(build_command))
+    expect all_texts().has("A week's work.")
+  })
+}
+
 table Place | folder: Str {
   top       | "case"
   draft     | "case/draft"

@@ -29,7 +29,9 @@ test ! -e case/draft/bundle.txt
 expect_exit 1 "$PROGRAM" send case
 
 # The GP's letter hangs, so this takes until just before the deadline.
+echo mine > case/draft/notes.txt
 expect_exit 0 "$PROGRAM" build case --deadline 6s
+expect_text case/set-aside-1/notes.txt mine
 expect_text out 'READY: 13 pages, 1 gap.'
 diff out case/draft/filing-list.txt
 expect_text case/draft/bundle.txt 'see the gap at page 11'
