@@ -150,6 +150,16 @@ test "pages that were altered in the draft are converted again" with scenarios {
   })
 }
 
+test "a full page that ends with a line break is still one page" with scenarios {
+  full_page = `line\n`.repeat(48)
+  with_case(case_file(`See {gp:2}.`, [document("gp", "{full_page} opinion")]), () => {
+    expect run_command(build_command).exit_code == 0
+    sheets = reader.sheets(text_of("case/draft/bundle.txt"))
+    expect reader.latest(sheets, "Argument").contains("See page 4.")
+    expect reader.turn_to(sheets, "4")[0].body == "opinion"
+  })
+}
+
 test "a mistake in the command or the case file is reported" with scenarios {
   with_case(case_file(`{gp}`, []), () => {
     expect run_command(build_command)
