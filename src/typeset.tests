@@ -14,6 +14,24 @@ test "pages hold every line, in order" (lines: List<Text>, height: u8) {
   expect pages.size == lines.size.ceil_div(Int(height) + 1)
 }
 
+table Token      | characters: Str {
+  word           | "word"
+  space          | " "
+  no_break_space | "\u{a0}"
+  wide_space     | "\u{3000}"
+  line_break     | "\n"
+}
+
+test "an item's pages hold all its words, and stop at the last one" (
+  tokens: List<Token>,
+  height: u8,
+) {
+  item = "First " + tokens.map(token => token.characters).join("")
+  lines = document_pages([item], Int(height) % 5 + 1).flat_map(page => page)
+  expect unicode.words(lines.join(" ")) == unicode.words(item)
+  expect not lines[lines.size - 1].is_blank()
+}
+
 test "pages that were set aside and aren't needed say that they're blank" {
   expect paginate(["a"], 5, at_least: 2) == [["a"], ["[This page is blank.]"]]
 }
