@@ -11,11 +11,12 @@ const no_break_space = "\u{a0}"
 pub fn unbroken(text: Str) -> Text { text.replace(" ", no_break_space) }
 
 // Wraps text behind a label, such as a paragraph's number, and indents the later lines to match.
-// A word is never split.
+// A word is never split. Blank lines at the end are dropped, since they could add an empty page.
 pub fn wrap(text: Str, label: Str = "") -> List<Text> {
   label_width = unicode.display_width(label)
   room = F64(line_width - label_width)
   var lines = wrapping.at_spaces(text, room, word => F64(unicode.display_width(word)))
+  while lines.last() is some(last) and last.is_blank() { _ = lines.pop() }
   if lines.is_empty() { lines.push("") }
   for at, edit line in lines {
     indent: Text = if at == 0 { label } else { " ".repeat(label_width) }
