@@ -480,6 +480,31 @@ test "the next run finishes a send that stopped before its rename" with scenario
   })
 }
 
+test "nobody is told to file a bundle that has changed since it was fixed" with scenarios {
+  with_case(usual_case(""), () => {
+    build_and_send()
+    path = "case/sent-1/bundle.txt"
+    printed = text_of(path)
+    write_file(path, each("", printed.replace("See page 6", "See page 5")))
+
+    // This leaves the folder as a send does that's stopped before its rename.
+    if each(true, false) { move("case/sent-1", "case/draft") }
+    result = run_command("send case")
+    expect result.stdout == "" and result.exit_code == 2
+    expect result.stderr.ends_with(
+      "sent-1/bundle.txt has changed since it was fixed, so put it back\n"
+    )
+
+    write_file(path, printed)
+    expect run_command("send case").exit_code == 0
+
+    // A build doesn't need that file.
+    remove_file(path)
+    expect run_command("send case") == trouble(`"case/sent-1/bundle.txt": no such file or folder`)
+    expect run_command(build_command).exit_code == 0
+  })
+}
+
 test "a sent edition that's copied back as the draft isn't sent twice" with scenarios {
   with_case(usual_case(""), () => {
     build_and_send()
