@@ -13,6 +13,7 @@ import ./planning
 import ./report
 import ./sending
 import ./stand_in { StandIn }
+import ./typeset
 import ./verdict
 
 // Converts and numbers a benefits appeal's documents. FOLDER holds its case.json.
@@ -54,6 +55,16 @@ claim before CaseFolder.mark_sent(_, draft) {
 // Nobody is told to file an edition that a power cut could still undo.
 claim before announce_sent(_) {
   CaseFolder.mark_sent returned _ or last CaseFolder.sync returned _
+}
+
+// The edition that they're told to file is the draft that has just been checked. Or else it's the
+// last one sent, and its bundle has just been read, and has exactly the pages that were fixed.
+claim before announce_sent(number) {
+  (last CaseFolder.mark_sent(_, draft) returned _ and number == draft.edition.number)
+    or (last CaseFolder.last_sent returned some(edition)
+      and number == edition.number
+      and last io.read returned printed
+      and printed == typeset.print_bundle(edition.bundle).bytes)
 }
 
 // Nothing else changes the folder, so nothing writes to an edition that has been sent.
