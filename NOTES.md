@@ -29,7 +29,7 @@ SPEC.md is a short brief. These are the readings that the program takes, and the
 - A late document goes behind its gap sheet, or else behind the one before it in case.json. If suffixed pages are there already, it goes behind those, whatever the order in case.json. Suffixes run from A to Z, and then AA, AB.
 - A document that has been sent can't be edited or taken out of case.json: the bundle isn't ready until it's put back. A new version needs a new id. One that's only a gap may be taken out, and its sheet stays.
 - A later edition is made only for a new document, a new gap or a reworded argument. Its argument is issued again if it was reworded, or cites a gap that has been filled.
-- `send` works the draft out again, and refuses it if case.json, edition.json, bundle.txt or filing-list.txt has changed since the build. It takes each gap's reason from the draft's failures.json. Sending twice does no harm.
+- `send` works the draft out again, and refuses it if case.json, edition.json, bundle.txt or filing-list.txt has changed since the build. It takes each gap's reason from the draft's failures.json. Sending twice does no harm, and the second time it stops if the fixed bundle.txt has been changed or removed.
 - A run that finds another at work in the same folder stops at once, and doesn't wait.
 - If the last sent edition's record is missing, can't be read or differs from last-sent.json, nothing is built or sent. If its folder is lost for good, copy last-sent.json to sent-N/edition.json.
 - If last-sent.json is missing, the next run copies it from the last sent-N folder, unless a renamed one such as "sent-2 posted" holds a later edition, which stops the run.

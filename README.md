@@ -72,7 +72,7 @@ The proofs are about runs that finish, and about the bundle's pages before they'
 
 Two things can't be noticed. If last-sent.json is missing, as it is until this version first opens
 an older folder, the sent folders that are there are taken on trust. And once an edition is fixed,
-its bundle.txt and filing-list.txt aren't read again.
+its filing-list.txt isn't read again, and its bundle.txt only by another `send`.
 
 ## What's only tested
 

@@ -68,6 +68,14 @@ pub fn CaseFolder.last_sent(self) -> Edition? {
   edition
 }
 
+// Fails unless a sent edition's bundle.txt still has the pages that were fixed.
+pub fn CaseFolder.check_sent_bundle(self, edition: Edition) {
+  number = edition.number
+  if io.read("{@path}/sent-{number}/bundle.txt") != typeset.print_bundle(edition.bundle).bytes {
+    fail error.other("sent-{number}/bundle.txt has changed since it was fixed, so put it back")
+  }
+}
+
 fn CaseFolder.last_sent_record(self) -> List<u8>? { read_if_there("{@path}/last-sent.json") }
 
 fn CaseFolder.last_folder_number(self) -> Int? {

@@ -154,6 +154,7 @@ fn send(path: Path) -> u8 {
   sent = folder.last_sent()
   draft = folder.ready_draft() else {
     if sent is some(last) and last.appeal == case.appeal and not folder.has_draft() {
+      folder.check_sent_bundle(last)
       folder.sync()
       return announce_sent(last.number)
     }
