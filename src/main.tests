@@ -295,6 +295,26 @@ test "a gap stays on the list, even once it has left the case file" with scenari
   })
 }
 
+test "a build warns when a gap's id has been given to another document" with scenarios {
+  letter = case_file(`See {gp}.`, [document("gp", "dear", stand_in: hangs)])
+  with_case(letter, () => {
+    build_and_send()
+    write_file(
+      "case/case.json",
+      letter.replace(`"title":"gp"`, `"title":"Bank statement"`).replace(hangs, ""),
+    )
+    expect run_command(build_command).stdout.ends_with("""
+      3A  Bank statement (form)
+
+      Gap sheets to check
+      3  gp is now "Bank statement (form)", but this sheet was sent as "GAP:
+         gp (form)". If it's another document, give it a new id.
+
+      """)
+    expect run_command("send case").exit_code == 0
+  })
+}
+
 test "a draft that's out of date, or has been tampered with, isn't sent" with scenarios {
   with_case(usual_case(hangs), () => {
     build_and_send()
