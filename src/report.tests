@@ -1,3 +1,4 @@
+import time
 import ./appeal { Appeal, Document }
 
 fn example() -> Case {
@@ -30,6 +31,36 @@ test "the filing list marks each gap, says why, and says where it's cited" {
     6  diary: its conversion hadn't finished when time ran out.
 
     """
+}
+
+// What may have become of the GP's letter since its gap sheet was sent.
+data Revision { title: Bool, kind: Bool, date: Bool, text: Bool, arrives: Bool, is_cited: Bool }
+
+test "a report gives both names of a document whose gap sheet calls it something else" (
+  revision: Revision,
+) {
+  var outcomes: Map<Text, Outcome> =
+    Map.of(example().appeal.documents, document => (document.id, Outcome.failed(:rejected)))
+  :ready(first) = verdict.decide(example(), none, outcomes) else panic("it isn't ready")
+
+  var appeal = example().appeal
+  if revision.title { appeal.documents[1].title = "bank" }
+  if revision.kind { appeal.documents[1].kind = :form }
+  if revision.date { appeal.documents[1].date = time.date(Moment.from_ms(0)) }
+  if revision.text { appeal.documents[1].text = ["other words"] }
+  if revision.arrives { outcomes["gp"] = :converted([["a"], ["b"]]) }
+  if not revision.is_cited { appeal.argument = ["None."] }
+
+  case = Case.of(appeal)
+  report = match verdict.decide(case, first.edition, outcomes) {
+    :ready(settled) => filing_list(case, first.edition, settled, outcomes)
+    :nothing_new(sent) => nothing_new(case, sent, outcomes)
+    :not_ready(_) => panic("a title may be corrected")
+  }
+
+  words = report.words().list().join(" ")
+  expect (words.contains("GAP: gp (letter)") and words.contains(appeal.documents[1].label()))
+    == (revision.title or revision.kind or revision.date)
 }
 
 test "the explanation gives every problem" {
