@@ -6,7 +6,7 @@ SPEC.md is a short brief. These are the readings that the program takes, and the
 - **Does citing a missing exhibit stop the filing?** Not unless the exhibit is essential. It gets a one-page gap sheet, and the citation says that it's missing and points to that sheet.
 - **May the index and the argument change after sending?** No sent page changes, not even those. A later edition adds a new index, and a new argument if that has changed, on suffixed pages behind the old ones.
 - **What does "sent" mean?** The program reaches no tribunal. A person runs `send`, which fixes the draft's pages for good, and then files what it names.
-- **What if a missing document is retitled after its gap sheet was sent?** The sheet and its index row keep the old title, and citations of that id still point to it. That alone makes no new edition.
+- **What if a missing document is retitled after its gap sheet was sent?** The sheet and its index row keep the old title, and citations of that id still point to it. That alone makes no new edition. Each build warns of it under "Gap sheets to check" until the document is sent, in case the id now means another document. Refusing would be safer, but would also stop a late letter whose date has been filled in.
 
 ## Rules that must always hold
 1. Every reference in a finished bundle points to the right page of the right document.

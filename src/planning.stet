@@ -200,8 +200,10 @@ fn content_of(document: Document, outcome: Outcome) -> Content {
     :converted(pages) => Content { part: :document(document.id), title: document.label(), pages }
     :failed(_) => Content {
       part: :gap(document.id),
-      title: "GAP: {document.label()}",
+      title: gap_title(document),
       pages: [["This document was missing when this page was sent. See the latest index."]],
     }
   }
 }
+
+pub fn gap_title(document: Document) -> Text { "GAP: {document.label()}" }

@@ -28,15 +28,16 @@ pub fn filing_list(
     + gaps.size.with_noun("gap", "gaps")
   summary = "READY: {counts}. The numbers settled in {settled.rounds} rounds."
   heading = "Filing list for edition {settled.edition.number}"
-  join(case, summary, [heading] + typeset.columns(to_file) + gap_list(gaps))
+  warnings = if sent is some(last) { misnamed_gaps(case, last) } else { [] }
+  join(case, summary, [heading] + typeset.columns(to_file) + headed_list("Gaps", gaps) + warnings)
 }
 
 pub fn nothing_new(case: Case, sent: Edition, outcomes: Map<Text, Outcome>) -> Text {
-  gaps = gap_list(open_gaps(case, sent.bundle, outcomes))
+  gaps = headed_list("Gaps", open_gaps(case, sent.bundle, outcomes))
   join(
     case,
     "NOTHING NEW: there are no pages to file.",
-    ["Edition {sent.number} still stands."] + gaps,
+    ["Edition {sent.number} still stands."] + gaps + misnamed_gaps(case, sent),
   )
 }
 
@@ -56,8 +57,23 @@ fn open_gaps(case: Case, bundle: Bundle, outcomes: Map<Text, Outcome>) -> List<(
   gaps
 }
 
-fn gap_list(gaps: [(Text, Text)]) -> List<Text> {
-  if gaps.is_empty() { [] } else { ["", "Gaps"] + typeset.columns(gaps) }
+// Warns of each sent gap sheet that no longer has its document's name. Only a person can tell
+// whether the name was corrected, or the id was given to another document.
+fn misnamed_gaps(case: Case, sent: Edition) -> List<Text> {
+  var rows = List<(Text, Text)>()
+  for document in planning.unsent_documents(case, sent) {
+    sheet = sent.bundle.find(:gap(document.id)) else continue
+    if sheet.content.title == planning.gap_title(document) { continue }
+    warning = "{document.id} is now \"{document.label()}\", but this sheet was sent as "
+      + "\"{sheet.content.title}\". If it's another document, give it a new id."
+    rows.push(("{sheet.first}", warning))
+  }
+
+  headed_list("Gap sheets to check", rows)
+}
+
+fn headed_list(heading: Str, rows: [(Text, Text)]) -> List<Text> {
+  if rows.is_empty() { [] } else { ["", heading] + typeset.columns(rows) }
 }
 
 fn gap_note(id: Str, case: Case, outcomes: Map<Text, Outcome>) -> Text {
