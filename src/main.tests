@@ -160,6 +160,22 @@ test "a full page that ends with a line break is still one page" with scenarios 
   })
 }
 
+test "text with Windows line breaks makes the same bundle" with scenarios {
+  source = case_file(`See\n\n{gp:2}.\n`, [document("gp", `Dear\n\ndoctor\n \nopinion`)])
+  with_case(source, () => {
+    expect run_command(build_command).exit_code == 0
+    printed = text_of("case/draft/bundle.txt")
+
+    write_file("case/case.json", source.replace(`\n`, `\r\n`))
+    build_and_send()
+    expect read_file("case/sent-1/bundle.txt") == printed
+
+    // A carriage return by itself could print one word over another.
+    write_file("case/case.json", source.replace(each("Dear", "opinion"), `word\r`))
+    expect run_command(build_command).stderr.contains("control character")
+  })
+}
+
 test "a mistake in the command or the case file is reported" with scenarios {
   with_case(case_file(`{gp}`, []), () => {
     expect run_command(build_command)
