@@ -24,7 +24,7 @@ SPEC.md is a short brief. These are the readings that the program takes, and the
 - A build reuses the last ready draft's pages for a document only if the page length hasn't changed, and they're exactly the pages of its text in case.json. A build that isn't ready, or is interrupted, keeps none of its conversions.
 - A build that isn't ready, or has nothing new, replaces the draft with nothing-to-file.txt. One that stops on a mistake in case.json leaves the draft alone.
 - A build overwrites draft/'s bundle.txt, filing-list.txt, edition.json, failures.json and nothing-to-file.txt. Just before that, it moves anything else in draft/ to a new set-aside-N/, and says so.
-- A citation past a document's last page makes the bundle not ready. One of an unknown id is a mistake in case.json, and so is a brace in the argument that isn't part of a citation, or a control character other than a line break.
+- A citation past a document's last page makes the bundle not ready. One of an unknown id is a mistake in case.json, and so is a brace in the argument that isn't part of a citation, or a control character other than a line break (LF or CR LF).
 - Text is wrapped at 72 columns, and runs of spaces become one. Blank lines at the end of a paragraph or an item are dropped. A word or a reference is never split, so a longer word overhangs.
 - A late document goes behind its gap sheet, or else behind the one before it in case.json. If suffixed pages are there already, it goes behind those, whatever the order in case.json. Suffixes run from A to Z, and then AA, AB.
 - A document that has been sent can't be edited or taken out of case.json: the bundle isn't ready until it's put back. A new version needs a new id. One that's only a gap may be taken out, and its sheet stays.

@@ -3,7 +3,10 @@ import json { Json }
 import time
 
 // Control characters are refused, since a form feed would add a page that nobody had numbered.
-type Prose = Text where is_printable(it), "can't have a control character, apart from a line break"
+// A line may also end with CR LF.
+type Prose = Text
+  where is_printable(it) or it.lines().all(line => is_printable(line)),
+    "can't have a control character, apart from a line break"
 
 type Title = Text
   where not it.is_blank() and is_printable(it) and not it.has('\n'), "must be one line of text"

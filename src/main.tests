@@ -171,7 +171,7 @@ test "text with Windows line breaks makes the same bundle" with scenarios {
     expect read_file("case/sent-1/bundle.txt") == printed
 
     // A carriage return by itself could print one word over another.
-    write_file("case/case.json", source.replace(each("Dear", "opinion"), `word\r`))
+    write_file("case/case.json", source.replace(each("De", "opinion"), `word\r`))
     expect run_command(build_command).stderr.contains("control character")
   })
 }
