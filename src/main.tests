@@ -197,6 +197,15 @@ test "whatever fails, the draft is the old one or the new one" with scenarios {
   })
 }
 
+test "when the draft can't be replaced, the message says so" with scenarios {
+  with_case(case_file("None.", []), () => {
+    write_file("case/draft", "My own words.")
+    expect run_command(build_command)
+      == trouble("can't replace draft: it's a file, and only a folder can be replaced")
+    expect read_file("case/draft") == "My own words."
+  })
+}
+
 test "a caseworker's own file in draft/ is set aside, and the build says where" with scenarios {
   with_case(case_file("None.", []), () => {
     write_file("case/draft/submission.odt", "A week's work.")
