@@ -186,7 +186,5 @@ fn run(command: Command) -> u8 {
 
 fn main() -> u8 {
   options = cli.read<Options>("bundle") catch e { return cli.report(e) }
-  run(options.command) catch e {
-    io.report(exit_trouble, "bundle: {system.unquoted_line("{e}")}")
-  }
+  run(options.command) catch e { io.report(exit_trouble, "bundle: {e}") }
 }

@@ -201,7 +201,7 @@ test "when the draft can't be replaced, the message says so" with scenarios {
   with_case(case_file("None.", []), () => {
     write_file("case/draft", "My own words.")
     expect run_command(build_command)
-      == trouble("can't replace draft: it's a file, and only a folder can be replaced")
+      == trouble(`"draft": it's a file, and only a folder can be replaced`)
     expect read_file("case/draft") == "My own words."
   })
 }
