@@ -189,14 +189,27 @@ pub fn CaseFolder.mark_sent(self, draft: Draft) {
     last io.save(_, saved, _) returned _ and saved == draft.record
   }
 
+  claim if succeeds { io.rename_new returned _ }
+  claim never uses files except [io.save, io.rename_new]
+
   io.save("{@path}/last-sent.json", draft.record)
   io.rename_new("{@path}/draft", "{@path}/sent-{draft.edition.number}")
 }
 
 // Makes a rename last, if an earlier run was stopped before it could.
-pub fn CaseFolder.sync(self) { io.sync(@path) }
+pub fn CaseFolder.sync(self) {
+  claim if succeeds { io.sync returned _ }
+
+  io.sync(@path)
+}
 
 fn CaseFolder.replace_draft(self, files: [(DraftFile, Str)]) {
+  claim never uses files except [
+    CaseFolder.set_aside_other_files,
+    file_trees.save_tree_with,
+    file_trees.TreeWriter.add_file,
+  ]
+
   @set_aside_other_files()
   options = system.TreeOptions {
     max_total_bytes: Size.largest(),

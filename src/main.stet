@@ -67,7 +67,7 @@ claim before announce_sent(number) {
       and printed == typeset.print_bundle(edition.bundle).bytes)
 }
 
-// Nothing else changes the folder, so nothing writes to an edition that has been sent.
+// Nothing else changes the folder. Which paths these write to is only tested.
 claim never uses files except [
   files.read,
   io.lock,
@@ -82,6 +82,15 @@ const exit_not_ready: u8 = 1
 const exit_trouble: u8 = 2
 
 fn build(path: Path, options: Build) -> u8 {
+  // The exit code is the verdict's, and a bundle that's called ready has been saved.
+  claim if succeeds {
+    (result != 0) == (last verdict.decide returned :not_ready(_))
+  }
+
+  claim if succeeds {
+    not last verdict.decide returned :ready(_) or CaseFolder.save_ready returned _
+  }
+
   time_left = deadline.time_until(options.deadline, Clock.now())
     else fail error.other("--deadline has to be like 90s or 2027-03-01T16:00:00Z")
   if time_left <= 0s { fail error.other("the deadline has already passed") }
