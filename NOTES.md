@@ -7,6 +7,13 @@ SPEC.md is a short brief. These are the readings that the program takes, and the
 - **May the index and the argument change after sending?** No sent page changes, not even those. A later edition adds a new index, and a new argument if that has changed, on suffixed pages behind the old ones.
 - **What does "sent" mean?** The program reaches no tribunal. A person runs `send`, which fixes the draft's pages for good, and then files what it names.
 - **What if a missing document is retitled after its gap sheet was sent?** The sheet and its index row keep the old title, and citations of that id still point to it. That alone makes no new edition. Each build warns of it under "Gap sheets to check" until the document is sent, in case the id now means another document. Refusing would be safer, but would also stop a late letter whose date has been filled in.
+- **Should a build that isn't ready keep its conversions?** It keeps none, and the last ready draft goes too. So one mistyped citation near filing time means converting everything again, which may miss the deadline. Keeping them needs a store beside the draft.
+- **Should a converter that hangs lose its place?** It doesn't, so with `--converters 1`, one hung exhibit turns all that are queued behind it into gaps. A limit on each attempt would cure that, but would also cut off slow ones.
+- **Is 10 s enough to file in?** If a converter hangs, the answer comes at most 10 s before `--deadline`, and `send` can't run meanwhile. For now, give an earlier deadline than the real one.
+- **Should a missing last-sent.json stop the run?** It doesn't. If sent-1 has also been moved away, or renamed to something like "posted", the next build renumbers the sent pages with no warning. A copy of a draft looks just like a sent folder, so telling them apart needs a mark in the folder, and noticing a move needs a record outside it.
+- **Should `send` repair a fixed edition's files?** It never writes there. It reports a changed bundle.txt, which then has to come from a backup, and doesn't notice a changed filing-list.txt.
+- **Should correcting the appeal's title make a new edition?** It doesn't. The new title appears on the next index or argument that's issued for another reason.
+- **Do several accounts share a case folder?** Only the account that owns draft/ can build over it. Anyone else is told so after converting, and has to remove or rename draft/ first.
 
 ## Rules that must always hold
 1. Every reference in a finished bundle points to the right page of the right document.
@@ -32,5 +39,6 @@ SPEC.md is a short brief. These are the readings that the program takes, and the
 - `send` works the draft out again, and refuses it if case.json, edition.json, bundle.txt or filing-list.txt has changed since the build. It takes each gap's reason from the draft's failures.json. Sending twice does no harm, and the second time it stops if the fixed bundle.txt has been changed or removed.
 - A run that finds another at work in the same folder stops at once, and doesn't wait.
 - If the last sent edition's record is missing, can't be read or differs from last-sent.json, nothing is built or sent. If its folder is lost for good, copy last-sent.json to sent-N/edition.json.
-- If last-sent.json is missing, the next run copies it from the last sent-N folder, unless a renamed one such as "sent-2 posted" holds a later edition, which stops the run.
+- If last-sent.json is missing, the next run copies it from the last sent-N folder, unless another whose name begins with "sent-", such as "sent-2 posted", holds a later edition, which stops the run.
+- Any name that's "sent-" and a number counts as an edition, so a copy named sent-20270301 stops the run until it's renamed.
 - An edition is fixed once last-sent.json has it. If `send` is stopped after that, the next run of either command renames the draft, and says so.

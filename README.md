@@ -19,7 +19,8 @@ references settle. By the deadline it gives a filing list with marked gaps, or s
 `build FOLDER --deadline WHEN` reads FOLDER/case.json and writes FOLDER/draft/, where bundle.txt has
 the pages, with form feeds between them, and filing-list.txt says which to file. WHEN is a length of
 time or a time such as `2027-03-01T16:00:00Z`. `--converters N` limits how many documents convert at
-once, and essential ones go first.
+once, and essential ones go first. Each build replaces draft/, and moves any files of your own from
+there to set-aside-1/, set-aside-2/ and so on.
 
 `send FOLDER` renames the draft to sent-1/, sent-2/ and so on. Run it first, and then file a copy.
 **Leave those folders where they are,** and last-sent.json too, which is a copy of the last one's record.
@@ -55,18 +56,22 @@ The proofs are about runs that finish, and about the bundle's pages before they'
   each of its citations works out to the same numbers as in that edition.
 - A ready bundle has every essential document, and every other one or a gap sheet for it. A document
   that it adds has the pages that were collected for it.
+- A build that isn't ready never exits with 0, and one that's ready does so only after saving its draft.
 - Pages that are reused from a draft are exactly those that the document's text is set into, whatever
   was done to the draft. Setting text into pages is only tested.
 - A later edition keeps the number and words of every page in the last sent edition's record, and all
   the pages that it adds have suffixes. It isn't ready if a sent document's text has been changed or
   taken out of case.json. Finding that record is only tested.
 - `send` saves the edition's record before it renames the draft, and only then says that it's fixed.
+  That each file goes to the right place is only tested.
 
 ## What's checked on every run
 
 - `send` only fixes a draft that has the essential documents, keeps the sent pages, and has the very
   record, bundle.txt and filing-list.txt that a build makes. It's proved that the check can't be
   skipped, and that passing it means this. Each gap's reason is taken on trust from failures.json.
+- If the edition is fixed already, `send` only says to file it if its bundle.txt still has the pages
+  that were fixed. That check is proved in the same way.
 - The last sent edition's record has to match last-sent.json, have rising numbers, and have no part
   twice.
 
@@ -85,6 +90,8 @@ its filing-list.txt isn't read again, and its bundle.txt only by another `send`.
 - Collecting each document's pages from the converters, the retries and the deadline.
 - Noticing that the last sent edition has been moved or edited, and that a kill, a power cut, a
   failing disk or a second run leaves each draft and edition whole.
-- Size. With 2,000 documents and 20,000 pages, a build takes under a second beyond the converters' time.
-  That grows with the square of the number of documents, and at 30,000 it's half a minute. `send` takes
-  about as long, since it works the draft out again.
+- Setting your own files aside. One that's saved in draft/ while a build is writing there is still lost.
+- The warning that a sent gap sheet no longer has its document's name.
+- Size. With 2,000 documents and 20,000 full pages, a build takes about 2 s beyond the converters' time.
+  Part of the work grows with the square of the number of documents, and at 30,000 it can take half a
+  minute. `send` takes about as long, since it works the draft out again.
