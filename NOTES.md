@@ -3,17 +3,10 @@
 ## Open questions
 SPEC.md is a short brief. These are the readings that the program takes, and the owner may want others.
 
-- **Does citing a missing exhibit stop the filing?** Not unless the exhibit is essential. It gets a one-page gap sheet, and the citation says that it's missing and points to that sheet.
-- **May the index and the argument change after sending?** No sent page changes, not even those. A later edition adds a new index, and a new argument if that has changed, on suffixed pages behind the old ones.
-- **What does "sent" mean?** The program reaches no tribunal. A person runs `send`, which fixes the draft's pages for good, and then files what it names.
 - **What if a missing document is retitled after its gap sheet was sent?** The sheet and its index row keep the old title, and citations of that id still point to it. That alone makes no new edition. Each build warns of it under "Gap sheets to check" until the document is sent, in case the id now means another document. Refusing would be safer, but would also stop a late letter whose date has been filled in.
 - **Should a build that isn't ready keep its conversions?** It keeps none, and the last ready draft goes too. So one mistyped citation near filing time means converting everything again, which may miss the deadline. Keeping them needs a store beside the draft.
 - **Should a converter that hangs lose its place?** It doesn't, so with `--converters 1`, one hung exhibit turns all that are queued behind it into gaps. A limit on each attempt would cure that, but would also cut off slow ones.
-- **Is 10 s enough to file in?** If a converter hangs, the answer comes at most 10 s before `--deadline`, and `send` can't run meanwhile. For now, give an earlier deadline than the real one.
 - **Should a missing last-sent.json stop the run?** It doesn't. If sent-1 has also been moved away, or renamed to something like "posted", the next build renumbers the sent pages with no warning. A copy of a draft looks just like a sent folder, so telling them apart needs a mark in the folder, and noticing a move needs a record outside it.
-- **Should `send` repair a fixed edition's files?** It never writes there. It reports a changed bundle.txt, which then has to come from a backup, and doesn't notice a changed filing-list.txt.
-- **Should correcting the appeal's title make a new edition?** It doesn't. The new title appears on the next index or argument that's issued for another reason.
-- **Do several accounts share a case folder?** Only the account that owns draft/ can build over it. Anyone else is told so after converting, and has to remove or rename draft/ first.
 
 ## Rules that must always hold
 1. Every reference in a finished bundle points to the right page of the right document.
@@ -25,7 +18,13 @@ SPEC.md is a short brief. These are the readings that the program takes, and the
 7. A crash, or two people working at once, never leaves half a bundle or loses a sent one.
 
 ## Other rules
-- The converters are stopped a tenth of the time before the deadline, or 10 s before it if that's later. A build ends sooner if they've all finished. One that still runs late says so, and keeps its verdict.
+- "Sent" means that `send` was run. The program reaches no tribunal: a person runs `send`, and then files what it names.
+- Citing a missing exhibit doesn't stop the filing, unless the exhibit is essential. It gets a one-page gap sheet, and the citation says that it's missing and points to that sheet.
+- No sent page changes, not even the index or the argument. A later edition adds a new index, and a new argument if that has changed, on suffixed pages behind the old ones.
+- A fixed edition's files are never repaired. `send` reports a changed bundle.txt, which then has to come from a backup, and doesn't notice a changed filing-list.txt.
+- Correcting the appeal's title makes no edition. The new title appears on the next index or argument that's issued for another reason.
+- One account uses a case folder. Only the one that owns draft/ can build over it, and anyone else is told so after converting.
+- The converters are stopped a tenth of the time before the deadline, or 10 s before it if that's later. A build ends sooner if they've all finished. One that still runs late says so, and keeps its verdict. No more is kept back for sending and filing, so give an earlier deadline than the real one.
 - A deadline that has already passed is refused. For a late addition, give its own deadline.
 - A document whose converter crashes gets three attempts in all. A rejection isn't tried again, and a converter that hangs keeps its place until the cutoff.
 - A build reuses the last ready draft's pages for a document only if the page length hasn't changed, and they're exactly the pages of its text in case.json. A build that isn't ready, or is interrupted, keeps none of its conversions.
