@@ -464,6 +464,21 @@ test "a renamed sent folder stops everything until it's put back" with scenarios
   })
 }
 
+test "a sent folder is recognised under another name, even without last-sent.json" with scenarios {
+  with_case("", () => {
+    list_documents("decision letter")
+    expect run_command(build_command).stdout.ends_with("5-6  letter (form)\n")
+    expect run_command("send case").exit_code == 0
+    move("case/sent-1", "case/posted")
+    remove_file("case/last-sent.json")
+    list_documents("decision new letter")
+    expect_trouble("posted has to be named sent-1 again")
+
+    move("case/posted", "case/sent-1")
+    expect run_command(build_command).stdout.ends_with("4A-4B  new (form)\n")
+  })
+}
+
 test "the numbers of an edition that was moved away aren't handed out again" with scenarios {
   with_case("", () => {
     for ids in ["a z", "a c z"] {
