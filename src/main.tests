@@ -479,6 +479,82 @@ test "a sent folder is recognised under another name, even without last-sent.jso
   })
 }
 
+// Names that a person might choose, and names that mean something to the program.
+const folder_names: List<Text> = [
+  "posted", ".posted", "Envoyé le 3 mars", "sent-1 posted", "sent-to-counsel", "sent-0", "sent-01",
+  "sent-3", "sent-20270301", "set-aside-1",
+]
+
+type LastSentRecord = kept | deleted | put_back_from_edition_1
+
+test "whatever the last sent folder is renamed to, its pages keep their numbers" with scenarios {
+  name = each(folder_names + ["draft", ".partial-tree-of-draft"])
+  (last, record) = each(
+    (1, LastSentRecord.kept),
+    (1, :deleted),
+    (2, :kept),
+    (2, :deleted),
+    (2, :put_back_from_edition_1),
+  )
+  with_case("", () => {
+    for ids in ["a z", "a b z"].first_items(last) {
+      list_documents(ids)
+      build_and_send()
+    }
+
+    sent = reader.sheets(text_of("case/sent-{last}/bundle.txt"))
+    move("case/sent-{last}", "case/{name}")
+    match record {
+      :kept => {}
+      :deleted => remove_file("case/last-sent.json")
+      :put_back_from_edition_1 =>
+        write_file("case/last-sent.json", text_of("case/sent-1/edition.json"))
+    }
+
+    // With last-sent.json to go by, a folder named draft is taken for a send that was stopped.
+    list_documents("c a b z")
+    if not (name == "draft" and record is :kept) {
+      for command in [build_command, "send case"] {
+        result = run_command(command)
+        expect result.exit_code == 2 and result.stdout == ""
+        if record is :deleted {
+          expect result.stderr.contains(name) and result.stderr.contains(" sent-{last} ")
+        }
+      }
+
+      move("case/{name}", "case/sent-{last}")
+      if record is :put_back_from_edition_1 { remove_file("case/last-sent.json") }
+    }
+
+    expect run_command(build_command).exit_code == 0
+    reader.expect_numbering(reader.sheets(text_of("case/draft/bundle.txt")), sent)
+  })
+}
+
+fn copy_draft(name: Str) {
+  files = main_host().run_function(() => {
+    io.list_names("case/draft") catch _ { panic("it can be listed") }
+  })
+
+  for file in files {
+    write_file("case/" + name + "/" + file, text_of("case/draft/" + file))
+  }
+}
+
+test "whatever a copy of an unsent draft is named, it stops nothing" with scenarios {
+  (name, has_record) = (each(folder_names), each(true, false))
+  with_case("", () => {
+    for at, ids in ["a z", "a b z"] {
+      list_documents(ids)
+      expect run_command(build_command).exit_code == 0
+      copy_draft(name)
+      if at > 0 and not has_record { remove_file("case/last-sent.json") }
+      expect run_command(build_command).exit_code == 0
+      expect run_command("send case").stdout.starts_with("Edition {at + 1} is fixed.")
+    }
+  })
+}
+
 test "the numbers of an edition that was moved away aren't handed out again" with scenarios {
   with_case("", () => {
     for ids in ["a z", "a c z"] {
