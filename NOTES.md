@@ -3,16 +3,16 @@
 ## Open questions
 SPEC.md is a short brief. These are the readings that the program takes, and the owner may want others.
 
+- **What if a copy of an unsent draft is named as a sent folder?** It should never stop a run, but rule 4 comes first in two cases. A copy of edition N's draft that's named exactly sent-N counts as that edition, since it may be standing in for a lost folder. And a copy of an earlier version's draft can't be told from a folder that that version fixed, so it's treated as one. Apart from those, a copy only stops a `send` that needs its name.
 - **What if a missing document is retitled after its gap sheet was sent?** The sheet and its index row keep the old title, and citations of that id still point to it. That alone makes no new edition. Each build warns of it under "Gap sheets to check" until the document is sent, in case the id now means another document. Refusing would be safer, but would also stop a late letter whose date has been filled in.
 - **Should a build that isn't ready keep its conversions?** It keeps none, and the last ready draft goes too. So one mistyped citation near filing time means converting everything again, which may miss the deadline. Keeping them needs a store beside the draft.
 - **Should a converter that hangs lose its place?** It doesn't, so with `--converters 1`, one hung exhibit turns all that are queued behind it into gaps. A limit on each attempt would cure that, but would also cut off slow ones.
-- **Should a missing last-sent.json stop the run?** It doesn't. If sent-1 has also been moved away, or renamed to something like "posted", the next build renumbers the sent pages with no warning. A copy of a draft looks just like a sent folder, so telling them apart needs a mark in the folder, and noticing a move needs a record outside it.
 
 ## Rules that must always hold
 1. Every reference in a finished bundle points to the right page of the right document.
 2. No two pages have the same number, and the numbers rise from front to back.
 3. A bundle that lacks an essential document is never called ready, and can't be sent.
-4. A page that has been sent keeps its number and its words. Whatever is added later gets a suffixed number.
+4. A page that has been sent keeps its number and its words. Whatever is added later gets a suffixed number. Renaming a folder that `send` has fixed never changes that, even without last-sent.json.
 5. No document drops out silently: each is in the bundle, or is marked as a gap.
 6. A converter that is slow, broken or silent can't hold the answer past the deadline.
 7. A crash, or two people working at once, never leaves half a bundle or loses a sent one.
@@ -29,7 +29,7 @@ SPEC.md is a short brief. These are the readings that the program takes, and the
 - A document whose converter crashes gets three attempts in all. A rejection isn't tried again, and a converter that hangs keeps its place until the cutoff.
 - A build reuses the last ready draft's pages for a document only if the page length hasn't changed, and they're exactly the pages of its text in case.json. A build that isn't ready, or is interrupted, keeps none of its conversions.
 - A build that isn't ready, or has nothing new, replaces the draft with nothing-to-file.txt. One that stops on a mistake in case.json leaves the draft alone.
-- A build overwrites draft/'s bundle.txt, filing-list.txt, edition.json, failures.json and nothing-to-file.txt. Just before that, it moves anything else in draft/ to a new set-aside-N/, and says so.
+- A build overwrites draft/'s bundle.txt, filing-list.txt, edition.json, failures.json, edition-status.txt and nothing-to-file.txt. Just before that, it moves anything else in draft/ to a new set-aside-N/, and says so.
 - A citation past a document's last page makes the bundle not ready. One of an unknown id is a mistake in case.json, and so is a brace in the argument that isn't part of a citation, or a control character other than a line break (LF or CR LF).
 - Text is wrapped at 72 columns, and runs of spaces become one. Blank lines at the end of a paragraph or an item are dropped. A word or a reference is never split, so a longer word overhangs.
 - A late document goes behind its gap sheet, or else behind the one before it in case.json. If suffixed pages are there already, it goes behind those, whatever the order in case.json. Suffixes run from A to Z, and then AA, AB.
@@ -38,6 +38,7 @@ SPEC.md is a short brief. These are the readings that the program takes, and the
 - `send` works the draft out again, and refuses it if case.json, edition.json, bundle.txt or filing-list.txt has changed since the build. It takes each gap's reason from the draft's failures.json. Sending twice does no harm, and the second time it stops if the fixed bundle.txt has been changed or removed.
 - A run that finds another at work in the same folder stops at once, and doesn't wait.
 - If the last sent edition's record is missing, can't be read or differs from last-sent.json, nothing is built or sent. If its folder is lost for good, copy last-sent.json to sent-N/edition.json.
-- If last-sent.json is missing, the next run copies it from the last sent-N folder, unless another whose name begins with "sent-", such as "sent-2 posted", holds a later edition, which stops the run.
-- Any name that's "sent-" and a number counts as an edition, so a copy named sent-20270301 stops the run until it's renamed.
-- An edition is fixed once last-sent.json has it. If `send` is stopped after that, the next run of either command renames the draft, and says so.
+- If last-sent.json is missing, the next run copies it from the last sent-N folder, unless another folder holds a later edition that was fixed. That stops the run, and so does one that's later than last-sent.json. The message names the folder and the name that it needs.
+- A folder is known to be fixed by its edition-status.txt, if this account can read that. One that an earlier version fixed has none, and is only noticed if its name begins with "sent-", such as "sent-2 posted".
+- Any name that's "sent-" and a number counts as an edition, so a copy of a sent folder that's named sent-20270301 stops the run until it's renamed. A copy of an unsent draft doesn't.
+- An edition is fixed once last-sent.json has it. If `send` is stopped after that, the next run of either command marks and renames the draft, and says so.

@@ -26,6 +26,11 @@ there to set-aside-1/, set-aside-2/ and so on.
 **Leave those folders where they are,** and last-sent.json too, which is a copy of the last one's record.
 If that folder is renamed or moved, or its record is edited, nothing is built or sent until it's put back.
 
+Even without last-sent.json, a sent folder is recognised under any name while it's directly inside the
+case folder, by the edition-status.txt that `send` leaves in it. **That has a limit:** if last-sent.json
+is missing, a folder that was moved elsewhere, or was fixed by an earlier version and then renamed, can
+go unnoticed, and its pages can be renumbered.
+
 The exit code is 0 for ready, sent or nothing new, 1 for not ready or not sent, and 2 for any other
 trouble, such as a mistake in case.json.
 
@@ -62,8 +67,8 @@ The proofs are about runs that finish, and about the bundle's pages before they'
 - A later edition keeps the number and words of every page in the last sent edition's record, and all
   the pages that it adds have suffixes. It isn't ready if a sent document's text has been changed or
   taken out of case.json. Finding that record is only tested.
-- `send` saves the edition's record before it renames the draft, and only then says that it's fixed.
-  That each file goes to the right place is only tested.
+- `send` saves the edition's record, and then marks the draft as fixed, before it renames the draft.
+  Only then does it say that it's fixed. That each file goes to the right place is only tested.
 
 ## What's checked on every run
 
@@ -88,8 +93,8 @@ its filing-list.txt isn't read again, and its bundle.txt only by another `send`.
   compares 500 random histories of ten builds with a model. They cite ranges, add, remove, reorder and
   rewrite documents, break and mend converters, and change the page length.
 - Collecting each document's pages from the converters, the retries and the deadline.
-- Noticing that the last sent edition has been moved or edited, and that a kill, a power cut, a
-  failing disk or a second run leaves each draft and edition whole.
+- Noticing that the last sent edition has been renamed, moved or edited, and that a kill, a power cut,
+  a failing disk or a second run leaves each draft and edition whole.
 - Setting your own files aside. One that's saved in draft/ while a build is writing there is still lost.
 - The warning that a sent gap sheet no longer has its document's name.
 - Size. With 2,000 documents and 20,000 full pages, a build takes about 2 s beyond the converters' time.

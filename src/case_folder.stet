@@ -1,6 +1,7 @@
 // An appeal's folder. It holds case.json, which the clinic writes, draft/, which a build replaces
 // in one step, and sent-1/, sent-2/ and so on, which are drafts that were renamed and never change.
 // last-sent.json is a copy of the last one's record, and shows if that has been moved or edited.
+// Each edition's folder also holds its status, by which it's known under any name.
 import error
 import file_trees
 import io
@@ -10,6 +11,7 @@ import ./appeal { Case }
 import ./conversion { Failures }
 import ./planning { Edition }
 import ./sending { Draft }
+import ./status { Status }
 import ./typeset
 
 // All that a build ever writes in draft/.
@@ -18,6 +20,7 @@ table DraftFile | file_name: Str {
   filing_list   | "filing-list.txt"
   record        | "edition.json"
   failures      | "failures.json"
+  status        | "edition-status.txt"
   explanation   | "nothing-to-file.txt"
 }
 
@@ -65,6 +68,7 @@ pub fn CaseFolder.last_sent(self) -> Edition? {
     fail error.other("there's a sent-{last}, but last-sent.json has edition {number}")
   }
 
+  @check_none_fixed_after(number)
   edition
 }
 
@@ -78,17 +82,60 @@ pub fn CaseFolder.check_sent_bundle(self, edition: Edition) {
 
 fn CaseFolder.last_sent_record(self) -> List<u8>? { read_if_there("{@path}/last-sent.json") }
 
+// A copy of an unsent draft only counts under the very name that `send` would have given it.
 fn CaseFolder.last_folder_number(self) -> Int? {
-  io.list_names(@path).filter_map(name => folder_number(name)).max()
+  numbers = io.list_names(@path).filter_map(name => {
+    number = try folder_number(name)
+    if @status_of(name) is some(:unsent(edition)) and name != "sent-{edition}" { return none }
+    number
+  })
+
+  numbers.max()
+}
+
+// The last sent-N whose status, if it has one, agrees that it's the fixed edition N.
+fn CaseFolder.last_rightly_named(self) -> Int? {
+  numbers = io.list_names(@path).filter_map(name => {
+    number = try folder_number(name)
+    if name != "sent-{number}" { return none }
+    if @status_of(name) is some(found) and found != :fixed(number) { return none }
+    number
+  })
+
+  numbers.max()
 }
 
 fn folder_number(name: Str) -> Int? { (try name.strip_prefix("sent-")).parse_digits(10) }
 
-// Finishes a `mark_sent` that was stopped between its two steps.
+// Returns none for anything but an edition's folder, and for one that an earlier version made.
+// What this account can't read isn't one of its editions, and nor is a link out of the folder.
+fn CaseFolder.status_of(self, name: Str) -> Status? {
+  line = read_if_there("{@path}/{name}/edition-status.txt") catch e {
+    if e.reason is :denied | :invalid | :is_folder | :not_file { return none }
+    fail e
+  }
+
+  status.parse(try line)
+}
+
+// Fails if `send` fixed a later edition than this in any folder, whatever that's now called.
+fn CaseFolder.check_none_fixed_after(self, edition: Int) {
+  fixed = io.list_names(@path).filter_map(name => {
+    if @status_of(name) is some(:fixed(number)) { (number, "{name}") } else { none }
+  })
+
+  if fixed.max() is some((number, name)) and number > edition { fail renamed_error(name, number) }
+}
+
+fn renamed_error(name: Str, edition: Int) -> error.Error {
+  error.other("{name} has to be named sent-{edition} again")
+}
+
+// Finishes a `mark_sent` that was stopped after it had saved last-sent.json.
 fn CaseFolder.finish_sending(self, record: [u8]) {
   // Without the sync, a power cut could keep the rename and lose last-sent.json.
-  claim before io.rename_new(_, _, _) { io.sync returned _ }
-  claim never uses files except [files.read, io.sync, io.rename_new]
+  claim before CaseFolder.fix_draft(_, _) { io.sync returned _ }
+  claim never uses files except [files.read, io.sync, CaseFolder.fix_draft]
 
   // A draft that can't be read mustn't stop a build. If it's the sent one, `last_sent` fails.
   drafted = io.read("{@path}/draft/edition.json") catch _ { return }
@@ -97,7 +144,7 @@ fn CaseFolder.finish_sending(self, record: [u8]) {
   number = decode(record, "last-sent.json").number
   if io.exists("{@path}/sent-{number}") { return }
   @sync()
-  io.rename_new("{@path}/draft", "{@path}/sent-{number}")
+  @fix_draft(number)
   io.print_error("bundle: an earlier send fixed edition {number}, which is now in sent-{number}")
 }
 
@@ -105,14 +152,16 @@ fn CaseFolder.finish_sending(self, record: [u8]) {
 fn CaseFolder.restore_last_sent_record(self) {
   claim never uses files except [files.read, io.save_new]
 
+  @check_none_fixed_after(@last_rightly_named() else 0)
+
+  // A folder that an earlier version fixed has no status, so its name is all there is to go by.
   number = @last_folder_number() else 0
   for name in io.list_names(@path) {
     if not name.starts_with("sent-") or folder_number(name) is not none { continue }
+    if @status_of(name) is not none { continue }
     record = read_if_there("{@path}/{name}/edition.json") else continue
     renamed = decode(record, "{name}/edition.json").number
-    if renamed > number {
-      fail error.other("{name} has to be named sent-{renamed} again")
-    }
+    if renamed > number { fail renamed_error(name, renamed) }
   }
 
   if number == 0 { return }
@@ -169,11 +218,13 @@ pub fn CaseFolder.save_ready(self, edition: Edition, failures: Failures, filing_
   bundle = typeset.print_bundle(edition.bundle)
   record = json.encode(edition)
   reasons = json.encode(failures)
+  unsent = Status.unsent(edition.number).line()
   @replace_draft([
     (:bundle, bundle),
     (:filing_list, filing_list),
     (:record, record),
     (:failures, reasons),
+    (:status, unsent),
   ])
 }
 
@@ -185,15 +236,34 @@ pub fn CaseFolder.save_explanation(self, explanation: Str) {
 // The edition is fixed as soon as last-sent.json has it. If the rename is lost, `open` makes it.
 pub fn CaseFolder.mark_sent(self, draft: Draft) {
   // So there's never a sent folder that could be moved away unnoticed.
-  claim before io.rename_new(_, _, _) {
+  claim before CaseFolder.fix_draft(_, _) {
     last io.save(_, saved, _) returned _ and saved == draft.record
+  }
+
+  claim if succeeds { io.rename_new returned _ }
+  claim never uses files except [files.read, io.save, CaseFolder.fix_draft]
+
+  number = draft.edition.number
+  if io.exists("{@path}/sent-{number}") {
+    fail error.other("edition {number} needs the name sent-{number}, so rename what has it now")
+  }
+
+  io.save("{@path}/last-sent.json", draft.record)
+  @fix_draft(number)
+}
+
+// Marks the draft as fixed, and gives it its name. last-sent.json has to have its record already.
+fn CaseFolder.fix_draft(self, number: Int) {
+  // So there's never a sent folder that could be renamed unnoticed.
+  claim before io.rename_new(_, _, _) {
+    last io.save(_, saved, _) returned _ and saved == Status.fixed(number).line().bytes
   }
 
   claim if succeeds { io.rename_new returned _ }
   claim never uses files except [io.save, io.rename_new]
 
-  io.save("{@path}/last-sent.json", draft.record)
-  io.rename_new("{@path}/draft", "{@path}/sent-{draft.edition.number}")
+  io.save("{@path}/draft/edition-status.txt", Status.fixed(number).line())
+  io.rename_new("{@path}/draft", "{@path}/sent-{number}")
 }
 
 // Makes a rename last, if an earlier run was stopped before it could.

@@ -472,7 +472,7 @@ test "a sent folder is recognised under another name, even without last-sent.jso
     move("case/sent-1", "case/posted")
     remove_file("case/last-sent.json")
     list_documents("decision new letter")
-    expect_trouble("posted has to be named sent-1 again")
+    expect_trouble(`"posted" has to be named sent-1 again`)
 
     move("case/posted", "case/sent-1")
     expect run_command(build_command).stdout.ends_with("4A-4B  new (form)\n")
@@ -555,6 +555,55 @@ test "whatever a copy of an unsent draft is named, it stops nothing" with scenar
   })
 }
 
+test "a copy of a draft isn't taken for a sent folder that has been renamed" with scenarios {
+  with_case("", () => {
+    list_documents("a")
+    expect run_command(build_command).exit_code == 0
+    copy_draft("first try")
+    list_documents("a z")
+    build_and_send()
+    move("case/sent-1", "case/posted")
+    move("case/first try", "case/sent-1")
+    remove_file("case/last-sent.json")
+    expect_trouble(`"posted" has to be named sent-1 again`)
+  })
+}
+
+test "nothing is fixed while a copy of a draft has the name that it needs" with scenarios {
+  with_case("", () => {
+    list_documents("a")
+    expect run_command(build_command).exit_code == 0
+    copy_draft("sent-2")
+    build_and_send()
+    list_documents("a z")
+    expect run_command(build_command).exit_code == 0
+    expect run_command("send case")
+      == trouble("edition 2 needs the name sent-2, so rename what has it now")
+    expect read_file("case/last-sent.json") == read_file("case/sent-1/edition.json")
+  })
+}
+
+test "an earlier version's folders, which have no status, work as they did" with scenarios {
+  with_case("", () => {
+    list_documents("a z")
+    build_and_send()
+    remove_file("case/sent-1/edition-status.txt")
+    remove_file("case/last-sent.json")
+    move("case/sent-1", "case/sent-1 posted")
+    expect_trouble(`"sent-1 posted" has to be named sent-1 again`)
+
+    // Its draft is known under any name once this version has sent it.
+    move("case/sent-1 posted", "case/sent-1")
+    list_documents("a c z")
+    expect run_command(build_command).exit_code == 0
+    remove_file("case/draft/edition-status.txt")
+    expect run_command("send case").exit_code == 0
+    remove_file("case/last-sent.json")
+    move("case/sent-2", "case/posted")
+    expect_trouble(`"posted" has to be named sent-2 again`)
+  })
+}
+
 test "the numbers of an edition that was moved away aren't handed out again" with scenarios {
   with_case("", () => {
     for ids in ["a z", "a c z"] {
@@ -613,6 +662,10 @@ test "the next run finishes a send that stopped before its rename" with scenario
     expect result.stderr.starts_with("bundle: an earlier send fixed edition 1, which is now in")
     expect result.stdout.ends_with("4A-4B  c (form)\n")
     expect read_file("case/sent-1/bundle.txt") == printed
+
+    move("case/sent-1", "case/posted")
+    remove_file("case/last-sent.json")
+    expect_trouble(`"posted" has to be named sent-1 again`)
   })
 }
 

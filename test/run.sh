@@ -43,6 +43,17 @@ expect_text out '11A-11B  Letter from Dr Okafor'
 expect_exit 0 "$PROGRAM" send case
 expect_text case/sent-2/bundle.txt '(page 11B)'
 
+# A sent folder is found under a name that isn't UTF-8, and among links that lead nowhere useful.
+ln -s .. case/outside
+ln -s loop case/loop
+posted="case/post$(printf '\351')"
+mv case/sent-2 "$posted"
+rm case/last-sent.json
+expect_exit 2 "$PROGRAM" build case --deadline 1m
+expect_text err 'has to be named sent-2 again'
+mv "$posted" case/sent-2
+expect_exit 0 "$PROGRAM" build case --deadline 1m
+
 expect_exit 2 "$PROGRAM" build missing --deadline 1s
 expect_text err 'no such file or folder'
 
