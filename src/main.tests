@@ -130,6 +130,41 @@ test "building again converts only what the draft lacks, or what has been edited
   })
 }
 
+const slow = `"seconds":2`
+
+// Builds this case file, and returns the report without its title.
+fn report_on(options: Str, paragraph: Str, documents: [Text], exit_code: Int = 0) -> Text {
+  write_file("case/case.json", case_file(paragraph, documents))
+  result = run_command("build case {options}")
+  expect result.exit_code == exit_code
+  result.stdout.trim_prefix("Appeal\n")
+}
+
+test "a mistyped citation costs none of the conversions that had finished" with scenarios {
+  decision = document("decision", "one two", essential: true, stand_in: slow)
+  both = [copy decision, document("statement", "one two three", stand_in: slow)]
+  with_case("", () => {
+    expect report_on("--deadline 8s", `See {decision:2}.`, [decision])
+      .starts_with("READY: 4 pages, 0 gaps.")
+    expect report_on("--deadline 8s", `See {decision:3} and {statement:3}.`, both, exit_code: 1)
+      .ends_with("\n\n- Paragraph 1 cites page 3 of decision, which has 2 pages.\n")
+    expect read_file("case/draft/bundle.txt") is none
+    expect read_file("case/draft/filing-list.txt") is none
+    expect run_command("send case") == not_sent("no draft is ready")
+
+    expect report_on("--deadline 1500ms", `See {decision:2} and {statement:3}.`, both) == """
+      READY: 7 pages, 0 gaps. The numbers settled in 2 rounds.
+
+      Filing list for edition 1
+      1    Index
+      2    Argument
+      3-4  decision (form)
+      5-7  statement (form)
+
+      """
+  })
+}
+
 test "pages that were altered in the draft are converted again" with scenarios {
   with_case(usual_case(""), () => {
     expect run_command(build_command).exit_code == 0
