@@ -131,14 +131,15 @@ fn Model.paper(self, id: Str) -> Paper? {
   if @pages.has(id) { @case.papers.first_where(paper => paper.id == id) } else { none }
 }
 
-fn Model.new(case: CaseFile, sent: Model?, draft: Model?) -> Model {
+// `previous` is the last build's, whatever its verdict was.
+fn Model.new(case: CaseFile, sent: Model?, previous: Model?) -> Model {
   var pages = if sent is some(last) { copy last.pages } else { Map<Text, List<Text>>() }
   for paper in case.papers {
-    is_drafted = draft is some(last)
+    is_kept = previous is some(last)
       and last.case.height == case.height
       and last.paper(paper.id)?.version == paper.version
       and last.paper(paper.id)?.item_lengths == paper.item_lengths
-    if not pages.has(paper.id) and (paper.converts or is_drafted) {
+    if not pages.has(paper.id) and (paper.converts or is_kept) {
       pages[paper.id] = paper.pages(case.height)
     }
   }
@@ -198,17 +199,17 @@ fn CaseFile.expect_order(self, sheets: [Sheet]) {
 // Edits case/case.json, builds and perhaps sends, ten times over.
 pub fn follow(seed: Int) {
   var rng = random.new(seed), last_ready = CaseFile {}
-  var sent: Model? = none, draft: Model? = none, sent_sheets = List<Sheet>()
+  var sent: Model? = none, previous: Model? = none, sent_sheets = List<Sheet>()
   for _ in 0..10 {
     // Edits that stopped the last build are undone, or most histories would get no further.
     var case = copy last_ready
     while case.next_id <= 3 { case.add_paper(edit rng) }
     for _ in 0..=rng.below(3) { case.change(edit rng) }
 
-    model = Model(case, sent, draft)
+    model = Model(case, sent, previous)
     is_ready = model.is_ready(sent)
     has_draft = is_ready and not (sent is some(last) and not model.adds_to(last, sent_sheets))
-    draft = if has_draft { model } else { none }
+    previous = model
 
     write_file("case/case.json", case.json())
     result = run_command("build case --deadline 10s")
@@ -229,7 +230,7 @@ pub fn follow(seed: Int) {
 
     if rng.below(2) == 0 {
       expect run_command("send case").exit_code == if has_draft { 0 } else { 1 }
-      if has_draft { (sent, draft, sent_sheets) = (model, none, sheets) }
+      if has_draft { (sent, sent_sheets) = (model, sheets) }
     }
   }
 }

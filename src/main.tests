@@ -165,6 +165,67 @@ test "a mistyped citation costs none of the conversions that had finished" with 
   })
 }
 
+// How a build's argument or its essential letter stops it, if anything does.
+table Mistake | paragraph: Str | exit_code: Int {
+  no_mistake  | `See {a}.`     | 0
+  wrong_page  | `See {a:9}.`   | 1
+  no_letter   | `See {a}.`     | 1
+  wrong_id    | `See {x}.`     | 2
+  stray_brace | `See {a.`      | 2
+}
+
+data Try { mistake: Mistake, rewrites_b: Bool, b_hangs: Bool, lists_c: Bool }
+type Tries = List<Try> where it.size <= 8
+
+test "whatever went wrong before, a build converts just what has never finished" (tries: Tries)
+    with scenarios {
+  with_case("", () => {
+    var finished = Set<Text>(), version = 1
+    for next in tries {
+      if next.rewrites_b { version += 1 }
+      var listed: List<(Text, Text, Text)> = [
+        ("a", "a1", ""),
+        ("b", "b{version}", if next.b_hangs { hangs } else { "" }),
+      ]
+      if next.lists_c { listed.push(("c", "c1", "")) }
+      var documents = listed.map(((id, words, script)) => document(id, words, stand_in: script))
+      if next.mistake is :no_letter { documents.push(document("letter", "dear", true, hangs)) }
+
+      write_file("case/case.json", case_file(next.mistake.paragraph, documents))
+      result = run_command(build_command)
+      expect result.exit_code == next.mistake.exit_code
+      if result.exit_code == 2 { continue }
+
+      finished.retain(kept => listed.any(((_, words, _)) => words == kept))
+      for (id, words, script) in listed {
+        expect result.stderr.lines().any(line => line.starts_with("{id}: "))
+          == not finished.has(words)
+        if script != hangs { _ = finished.add(words) }
+      }
+
+      if read_file("case/draft/bundle.txt") is some(printed) {
+        own = reader.sheets(printed)[2..].filter(sheet => not sheet.title.starts_with("GAP: "))
+        expect Set.of(own.map(sheet => sheet.body)) == finished
+      }
+    }
+  })
+}
+
+// The same appeal, with a citation of a page that the GP's letter doesn't have.
+fn mistyped(source: Str) -> Text { source.replace(`{gp:2}`, `{gp:3}`) }
+
+test "whatever interrupts a build, the conversions from before it are kept" with scenarios {
+  sources = [usual_case(""), mistyped(usual_case(""))]
+  with_case(each(sources), () => {
+    expect run_command(build_command).exit_code != 2
+    write_file("case/case.json", each(sources).replace("monday", "sunday"))
+    _ = simulate(() => run_command(build_command))
+
+    write_file("case/case.json", usual_case(hangs, is_gp_essential: true))
+    expect run_command("build case --deadline 1s").exit_code == 0
+  })
+}
+
 test "pages that were altered in the draft are converted again" with scenarios {
   with_case(usual_case(""), () => {
     expect run_command(build_command).exit_code == 0
