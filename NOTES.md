@@ -5,7 +5,6 @@ SPEC.md is a short brief. These are the readings that the program takes, and the
 
 - **What if a copy of an unsent draft is named as a sent folder?** It should never stop a run, but rule 4 comes first in two cases. A copy of edition N's draft that's named exactly sent-N counts as that edition, since it may be standing in for a lost folder. And a copy of an earlier version's draft can't be told from a folder that that version fixed, so it's treated as one. Apart from those, a copy only stops a `send` that needs its name.
 - **What if a missing document is retitled after its gap sheet was sent?** The sheet and its index row keep the old title, and citations of that id still point to it. That alone makes no new edition. Each build warns of it under "Gap sheets to check" until the document is sent, in case the id now means another document. Refusing would be safer, but would also stop a late letter whose date has been filled in.
-- **Should a build that isn't ready keep its conversions?** It keeps none, and the last ready draft goes too. So one mistyped citation near filing time means converting everything again, which may miss the deadline. Keeping them needs a store beside the draft.
 - **Should a converter that hangs lose its place?** It doesn't, so with `--converters 1`, one hung exhibit turns all that are queued behind it into gaps. A limit on each attempt would cure that, but would also cut off slow ones.
 
 ## Rules that must always hold
@@ -16,6 +15,7 @@ SPEC.md is a short brief. These are the readings that the program takes, and the
 5. No document drops out silently: each is in the bundle, or is marked as a gap.
 6. A converter that is slow, broken or silent can't hold the answer past the deadline.
 7. A crash, or two people working at once, never leaves half a bundle or loses a sent one.
+8. A mistake in case.json's argument never costs a finished conversion, and reused pages are always exactly the document's text of today.
 
 ## Other rules
 - "Sent" means that `send` was run. The program reaches no tribunal: a person runs `send`, and then files what it names.
@@ -27,9 +27,10 @@ SPEC.md is a short brief. These are the readings that the program takes, and the
 - The converters are stopped a tenth of the time before the deadline, or 10 s before it if that's later. A build ends sooner if they've all finished. One that still runs late says so, and keeps its verdict. No more is kept back for sending and filing, so give an earlier deadline than the real one.
 - A deadline that has already passed is refused. For a late addition, give its own deadline.
 - A document whose converter crashes gets three attempts in all. A rejection isn't tried again, and a converter that hangs keeps its place until the cutoff.
-- A build reuses the last ready draft's pages for a document only if the page length hasn't changed, and they're exactly the pages of its text in case.json. A build that isn't ready, or is interrupted, keeps none of its conversions.
-- A build that isn't ready, or has nothing new, replaces the draft with nothing-to-file.txt. One that stops on a mistake in case.json leaves the draft alone.
-- A build overwrites draft/'s bundle.txt, filing-list.txt, edition.json, failures.json, edition-status.txt and nothing-to-file.txt. Just before that, it moves anything else in draft/ to a new set-aside-N/, and says so.
+- Every build that reaches a verdict keeps the conversions that finished, and those kept before. Later builds reuse them, whatever the `stand_in` now says, as long as the document stays in case.json with the same text and page length. An interrupted build may lose its own conversions, but no earlier ones.
+- Conversions are kept in draft/, so deleting that loses them. Kept pages that are damaged or altered are converted again, all of them if their file can't be read, and never stop a build.
+- A build that isn't ready, or has nothing new, replaces the draft with nothing-to-file.txt and kept-pages.json, which `send` refuses. One that stops on a mistake in case.json leaves the draft alone.
+- A build overwrites draft/'s bundle.txt, filing-list.txt, edition.json, failures.json, edition-status.txt, kept-pages.json and nothing-to-file.txt. Just before that, it moves anything else in draft/ to a new set-aside-N/, and says so.
 - A citation past a document's last page makes the bundle not ready. One of an unknown id is a mistake in case.json, and so is a brace in the argument that isn't part of a citation, or a control character other than a line break (LF or CR LF).
 - Text is wrapped at 72 columns, and runs of spaces become one. Blank lines at the end of a paragraph or an item are dropped. A word or a reference is never split, so a longer word overhangs.
 - A late document goes behind its gap sheet, or else behind the one before it in case.json. If suffixed pages are there already, it goes behind those, whatever the order in case.json. Suffixes run from A to Z, and then AA, AB.

@@ -20,7 +20,8 @@ references settle. By the deadline it gives a filing list with marked gaps, or s
 the pages, with form feeds between them, and filing-list.txt says which to file. WHEN is a length of
 time or a time such as `2027-03-01T16:00:00Z`. `--converters N` limits how many documents convert at
 once, and essential ones go first. Each build replaces draft/, and moves any files of your own from
-there to set-aside-1/, set-aside-2/ and so on.
+there to set-aside-1/, set-aside-2/ and so on. It keeps the finished conversions there, even if the
+bundle isn't ready, so the next build only converts what's new, edited or still missing.
 
 `send FOLDER` renames the draft to sent-1/, sent-2/ and so on. Run it first, and then file a copy.
 **Leave those folders where they are,** and last-sent.json too, which is a copy of the last one's record.
@@ -64,6 +65,9 @@ The proofs are about runs that finish, and about the bundle's pages before they'
 - A build that isn't ready never exits with 0, and one that's ready does so only after saving its draft.
 - Pages that are reused from a draft are exactly those that the document's text is set into, whatever
   was done to the draft. Setting text into pages is only tested.
+- A build that reaches a verdict hands all its finished conversions to the draft that it saves, and no
+  kept pages are passed over if they're still right and the page length is the same. Writing them to
+  the draft and reading them back are only tested.
 - A later edition keeps the number and words of every page in the last sent edition's record, and all
   the pages that it adds have suffixes. It isn't ready if a sent document's text has been changed or
   taken out of case.json. Finding that record is only tested.

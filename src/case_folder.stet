@@ -9,6 +9,7 @@ import json
 import system
 import ./appeal { Case }
 import ./conversion { Failures }
+import ./keeping { Kept }
 import ./planning { Edition }
 import ./sending { Draft }
 import ./status { Status }
@@ -22,6 +23,7 @@ table DraftFile | file_name: Str {
   failures      | "failures.json"
   status        | "edition-status.txt"
   explanation   | "nothing-to-file.txt"
+  kept          | "kept-pages.json"
 }
 
 // An open folder, which no other run can use until this is dropped.
@@ -189,12 +191,19 @@ fn decode(record: [u8], name: Str) -> Edition {
 
 pub fn CaseFolder.has_draft(self) -> Bool { io.exists("{@path}/draft") }
 
-// Returns none if there's no draft, or if it has no bundle to file.
-pub fn CaseFolder.drafted_edition(self) -> Edition? {
-  decode(try read_if_there("{@path}/draft/edition.json"), "draft/edition.json")
+// The last build's conversions, or none if there's no draft.
+pub fn CaseFolder.kept(self) -> Kept? {
+  saved = read_if_there("{@path}/draft/kept-pages.json") else {
+    record = try read_if_there("{@path}/draft/edition.json")
+    return Kept.in_draft(decode(record, "draft/edition.json"))
+  }
+
+  json.decode_saved<Kept>(saved) catch e {
+    fail error.other("draft/kept-pages.json is damaged: {e}")
+  }
 }
 
-// The same, with all of the draft's files.
+// Returns none if there's no draft, or if it has no bundle to file.
 pub fn CaseFolder.ready_draft(self) -> Draft? {
   record = try read_if_there("{@path}/draft/edition.json")
   Draft {
@@ -228,9 +237,11 @@ pub fn CaseFolder.save_ready(self, edition: Edition, failures: Failures, filing_
   ])
 }
 
-// This takes away any earlier draft's bundle, so that nobody files it by mistake.
-pub fn CaseFolder.save_explanation(self, explanation: Str) {
-  @replace_draft([(:explanation, explanation)])
+// This takes away any earlier draft's bundle, so that nobody files it by mistake. Its
+// conversions are replaced in the same step, so no interruption can lose them.
+pub fn CaseFolder.save_explanation(self, explanation: Str, kept: Kept) {
+  pages = json.encode(kept)
+  @replace_draft([(:explanation, explanation), (:kept, pages)])
 }
 
 // The edition is fixed as soon as last-sent.json has it. If the rename is lost, `open` makes it.

@@ -9,6 +9,7 @@ import ./appeal { Case, Document }
 import ./case_folder { CaseFolder }
 import ./conversion { Converter, Failures, Outcome }
 import ./deadline
+import ./keeping { Kept }
 import ./planning
 import ./report
 import ./sending
@@ -43,6 +44,12 @@ claim before CaseFolder.save_ready(_, edition, _, filing_list) {
     and last verdict.decide(case, sent, _) returned :ready(settled)
     and edition == settled.edition
     and last report.filing_list(case, sent, settled, _) returned filing_list
+}
+
+// A draft with no bundle keeps all the conversions that its verdict was reached on.
+claim before CaseFolder.save_explanation(_, _, kept) {
+  last verdict.decide(case, _, outcomes) returned _
+    and last Kept.among(case, outcomes) returned kept
 }
 
 // A draft is only fixed once it has passed the last check, against what the folder held just then.
@@ -91,6 +98,11 @@ fn build(path: Path, options: Build) -> u8 {
     not last verdict.decide returned :ready(_) or CaseFolder.save_ready returned _
   }
 
+  // Every verdict saves a draft, and so keeps its conversions.
+  claim if succeeds {
+    CaseFolder.save_ready returned _ or CaseFolder.save_explanation returned _
+  }
+
   time_left = deadline.time_until(options.deadline, Clock.now())
     else fail error.other("--deadline has to be like 90s or 2027-03-01T16:00:00Z")
   if time_left <= 0s { fail error.other("the deadline has already passed") }
@@ -99,7 +111,7 @@ fn build(path: Path, options: Build) -> u8 {
   folder = case_folder.open(path)
   case = folder.read_case()
   sent = folder.last_sent()
-  var outcomes = drafted_outcomes(folder, case)
+  var outcomes = kept_outcomes(folder, case)
   waiting = planning.unsent_documents(case, sent).filter(document => not outcomes.has(document.id))
   new_outcomes = with Converter = StandIn {} {
     conversion.convert_all(
@@ -121,12 +133,12 @@ fn build(path: Path, options: Build) -> u8 {
     }
     :nothing_new(last) => {
       explanation = report.nothing_new(case, last, outcomes)
-      folder.save_explanation(explanation)
+      folder.save_explanation(explanation, Kept.among(case, outcomes))
       (u8(0), explanation)
     }
     :not_ready(problems) => {
       explanation = report.explanation(case, problems)
-      folder.save_explanation(explanation)
+      folder.save_explanation(explanation, Kept.among(case, outcomes))
       (exit_not_ready, explanation)
     }
   }
@@ -141,13 +153,13 @@ fn build(path: Path, options: Build) -> u8 {
 }
 
 // A draft that can't be read mustn't stop the build that replaces it.
-fn drafted_outcomes(folder: CaseFolder, case: Case) -> Map<Text, Outcome> {
-  draft = folder.drafted_edition() catch e {
+fn kept_outcomes(folder: CaseFolder, case: Case) -> Map<Text, Outcome> {
+  kept = folder.kept() catch e {
     io.print_error("bundle: not using the last draft: {e}")
     return Map()
   }
 
-  planning.drafted_outcomes(case, draft else return Map())
+  (kept else return Map()).outcomes_for(case)
 }
 
 fn show_progress(document: Document, outcome: Outcome) {

@@ -246,6 +246,32 @@ test "pages that were altered in the draft are converted again" with scenarios {
   })
 }
 
+test "kept pages that are damaged or altered are converted again" with scenarios {
+  with_case(mistyped(usual_case("")), () => {
+    expect run_command(build_command).exit_code == 1
+    path = "case/draft/kept-pages.json"
+    kept = text_of(path)
+    match each(0..7) {
+      0 => write_file(path, kept.replace("monday", "sunday"))
+      1 => write_file(path, kept.replace(`["monday"],`, ""))
+      2 => write_file(path, kept.replace(`[["monday"],["tuesday"]]`, "[]"))
+      3 => write_file(path, kept.replace(`"lines_per_page":48`, `"lines_per_page":0`))
+      4 => write_file(path, kept.first_bytes(kept.size / 2))
+      5 => remove_file(path)
+      else => {
+        remove_file(path)
+        write_file(path + "/notes.txt", "It's a folder now.")
+      }
+    }
+
+    write_file("case/case.json", usual_case(""))
+    result = run_command(build_command)
+    expect result.exit_code == 0 and result.stderr.contains("diary: 2 pages\n")
+    expect reader.sheets(text_of("case/draft/bundle.txt"))[2..].map(sheet => sheet.body)
+      == ["one", "two", "dear", "doctor", "monday", "tuesday"]
+  })
+}
+
 test "a full page that ends with a line break is still one page" with scenarios {
   full_page = `line\n`.repeat(48)
   with_case(case_file(`See {gp:2}.`, [document("gp", "{full_page} opinion")]), () => {

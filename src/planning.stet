@@ -3,7 +3,6 @@ import json { Json }
 import ./appeal { Appeal, Case, Document }
 import ./conversion { Outcome }
 import ./numbering { Bundle, Content, Part }
-import ./typeset
 
 // The whole bundle as it stands after one filing, and the case file that it was made from.
 pub data Edition { number: EditionNumber, appeal: Appeal, bundle: Bundle }
@@ -80,31 +79,6 @@ pub fn unsent_documents(case: Case, sent: Edition?) -> List<Document> {
   case.appeal.documents.filter(document => {
     not (sent is some(last) and last.bundle.has(:document(document.id)))
   })
-}
-
-// The pages in an earlier draft that are still good. With these, another try at a gap can't lose a
-// document that was already converted, and so turn a ready bundle into none at the last minute.
-pub fn drafted_outcomes(case: Case, draft: Edition) -> Map<Text, Outcome> {
-  // Whatever was done to the draft, each page that's reused has its document's words of today.
-  claim every id, outcome in result {
-    any document in case.appeal.documents {
-      document.id == id
-        and outcome is :converted(pages)
-        and pages == typeset.document_pages(document.text, case.appeal.lines_per_page)
-    }
-  }
-
-  var outcomes = Map<Text, Outcome>()
-  if draft.appeal.lines_per_page != case.appeal.lines_per_page { return outcomes }
-
-  for document in case.appeal.documents {
-    pages = (draft.bundle.find(:document(document.id)) else continue).content.pages
-    if pages == typeset.document_pages(document.text, case.appeal.lines_per_page) {
-      outcomes[document.id] = :converted(pages)
-    }
-  }
-
-  outcomes
 }
 
 // `outcomes` has an entry for each of the unsent documents.

@@ -2,6 +2,7 @@
 // was made, since the folder may have been edited since then.
 import ./appeal { Case }
 import ./conversion { Failures, Outcome }
+import ./keeping { Kept }
 import ./numbering { Bundle }
 import ./planning { Edition }
 import ./report
@@ -71,7 +72,7 @@ pub fn refusal(case: Case, sent: Edition?, draft: Draft) -> Refusal? {
 
 // Returns none if an unsent document has neither its own pages in the draft, nor a failure.
 fn outcomes_behind(case: Case, sent: Edition?, draft: Draft) -> Map<Text, Outcome>? {
-  var outcomes = planning.drafted_outcomes(case, draft.edition)
+  var outcomes = Kept.in_draft(draft.edition).outcomes_for(case)
   for document in planning.unsent_documents(case, sent) {
     if outcomes.has(document.id) { continue }
     outcomes[document.id] = :failed(try draft.failures.by_id.get(document.id))
