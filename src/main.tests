@@ -104,6 +104,34 @@ test "the deadline can be a time of day, and the converters can be limited" with
   })
 }
 
+test "with an attempt limit, a hung exhibit makes no gaps of those behind it" with scenarios {
+  documents = [
+    document("gp", "dear doctor", stand_in: hangs),
+    document("form", "one two", stand_in: `"seconds":0.5,"crashes":2`),
+    document("statement", "one"),
+  ]
+  with_case("", () => {
+    start = Clock.monotonic()
+    options = "--deadline 60s --converters 1 --attempt-limit 1s"
+    expect report_on(options, `See {form:2}.`, documents) == """
+      READY: 6 pages, 1 gap. The numbers settled in 2 rounds.
+
+      Filing list for edition 1
+      1    Index
+      2    Argument
+      3    GAP: gp (form)
+      4-5  form (form)
+      6    statement (form)
+
+      Gaps
+      3  gp: its conversion was stopped at the attempt limit.
+
+      """
+    expect Clock.monotonic() - start < 4s
+    expect run_command("send case").stdout.starts_with("Edition 1 is fixed.")
+  })
+}
+
 test "building again converts only what the draft lacks, or what has been edited" with scenarios {
   with_case(usual_case(hangs), () => {
     expect run_command(build_command).exit_code == 0
