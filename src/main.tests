@@ -5,6 +5,7 @@ import server/scenarios {
   run_command, write_file,
 }
 
+import ./appeal { Ending }
 import ./history
 import ./reader { Sheet }
 
@@ -129,6 +130,58 @@ test "with an attempt limit, a hung exhibit makes no gaps of those behind it" wi
       """
     expect Clock.monotonic() - start < 4s
     expect run_command("send case").stdout.starts_with("Edition 1 is fixed.")
+  })
+}
+
+// How long each attempt takes, against a limit of 10 s.
+table Pace   | seconds: Int {
+  quick      | 1
+  just_under | 9
+  just_over  | 11
+}
+
+data Job { pace: Pace, crashes: CrashCount, ending: Ending, essential: Bool }
+type CrashCount = Int where 0 <= it <= 3
+type Jobs = List<Job> where it.size <= 6
+
+// What's said of the document, and for how many seconds its attempts hold a converter.
+fn Job.fate(self) -> (Text, Int) {
+  stopped = "its conversion was stopped at the attempt limit"
+  seconds = @pace.seconds
+  if @crashes > 0 and seconds > 10 { return (stopped, 10) }
+  if @crashes == 3 {
+    return ("the converter crashed on every attempt", 3 * seconds)
+  }
+
+  if @ending is :hangs or seconds > 10 { return (stopped, @crashes * seconds + 10) }
+  (
+    if @ending is :rejects { "the converter rejected it" } else { "1 page" },
+    (@crashes + 1) * seconds,
+  )
+}
+
+test "with an attempt limit, no document's fate depends on the others, or on a long wait" (
+  jobs: Jobs,
+) with scenarios {
+  converters = each(1, 2, 6)
+  documents = List.filled_by(jobs.size, at => {
+    job = jobs[at]
+    script = "\"seconds\":{job.pace.seconds},\"crashes\":{job.crashes},"
+      + "\"ending\":\"{job.ending.name}\""
+    document("d{at}", "words", job.essential, script)
+  })
+
+  with_case(case_file("None.", documents), () => {
+    start = Clock.monotonic()
+    result = run_command("build case --deadline 1h --converters {converters} --attempt-limit 10s")
+    time = Clock.monotonic() - start
+    is_ready = jobs.all(job => not job.essential or job.fate().0 == "1 page")
+    expect result.exit_code == if is_ready { 0 } else { 1 }
+    for at, job in jobs { expect result.stderr.contains("d{at}: {job.fate().0}\n") }
+
+    // The rest of the time goes on pauses between attempts, and on saving.
+    expect time <= Duration.from_seconds(jobs.sum(job => job.fate().1)) + 400ms * jobs.size + 1s
+    expect run_command("send case").exit_code == if is_ready { 0 } else { 1 }
   })
 }
 
