@@ -5,7 +5,6 @@ SPEC.md is a short brief. These are the readings that the program takes, and the
 
 - **What if a copy of an unsent draft is named as a sent folder?** It should never stop a run, but rule 4 comes first in two cases. A copy of edition N's draft that's named exactly sent-N counts as that edition, since it may be standing in for a lost folder. And a copy of an earlier version's draft can't be told from a folder that that version fixed, so it's treated as one. Apart from those, a copy only stops a `send` that needs its name.
 - **What if a missing document is retitled after its gap sheet was sent?** The sheet and its index row keep the old title, and citations of that id still point to it. That alone makes no new edition. Each build warns of it under "Gap sheets to check" until the document is sent, in case the id now means another document. Refusing would be safer, but would also stop a late letter whose date has been filled in.
-- **Should a converter that hangs lose its place?** It doesn't, so with `--converters 1`, one hung exhibit turns all that are queued behind it into gaps. A limit on each attempt would cure that, but would also cut off slow ones.
 
 ## Rules that must always hold
 1. Every reference in a finished bundle points to the right page of the right document.
@@ -16,6 +15,7 @@ SPEC.md is a short brief. These are the readings that the program takes, and the
 6. A converter that is slow, broken or silent can't hold the answer past the deadline.
 7. A crash, or two people working at once, never leaves half a bundle or loses a sent one.
 8. A mistake in case.json's argument never costs a finished conversion, and reused pages are always exactly the document's text of today.
+9. With an attempt limit, a hung document holds a converter no longer than that.
 
 ## Other rules
 - "Sent" means that `send` was run. The program reaches no tribunal: a person runs `send`, and then files what it names.
@@ -26,7 +26,9 @@ SPEC.md is a short brief. These are the readings that the program takes, and the
 - One account uses a case folder. Only the one that owns draft/ can build over it, and anyone else is told so after converting.
 - The converters are stopped a tenth of the time before the deadline, or 10 s before it if that's later. A build ends sooner if they've all finished. One that still runs late says so, and keeps its verdict. No more is kept back for sending and filing, so give an earlier deadline than the real one.
 - A deadline that has already passed is refused. For a late addition, give its own deadline.
-- A document whose converter crashes gets three attempts in all. A rejection isn't tried again, and a converter that hangs keeps its place until the cutoff.
+- A document whose converter crashes gets three attempts in all. A rejection isn't tried again. Without `--attempt-limit`, a converter that hangs keeps its place until the cutoff.
+- An attempt that's still running at the attempt limit is stopped, isn't tried again in that build, and frees its converter. Each attempt gets the whole limit: waiting for a converter, or between attempts, doesn't count. The reason is "its conversion was stopped at the attempt limit", unless the cutoff came first.
+- An attempt limit that isn't a length of time above zero exits with 2, names the option, and leaves the draft alone.
 - Every build that reaches a verdict keeps the conversions that finished, and those kept before. Later builds reuse them, whatever the `stand_in` now says, as long as the document stays in case.json with the same text and page length. An interrupted build may lose its own conversions, but no earlier ones.
 - Conversions are kept in draft/, so deleting that loses them. Kept pages that are damaged or altered are converted again, all of them if their file can't be read, and never stop a build.
 - A build that isn't ready, or has nothing new, replaces the draft with nothing-to-file.txt and kept-pages.json, which `send` refuses. One that stops on a mistake in case.json leaves the draft alone.

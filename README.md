@@ -19,9 +19,13 @@ references settle. By the deadline it gives a filing list with marked gaps, or s
 `build FOLDER --deadline WHEN` reads FOLDER/case.json and writes FOLDER/draft/, where bundle.txt has
 the pages, with form feeds between them, and filing-list.txt says which to file. WHEN is a length of
 time or a time such as `2027-03-01T16:00:00Z`. `--converters N` limits how many documents convert at
-once, and essential ones go first. Each build replaces draft/, and moves any files of your own from
-there to set-aside-1/, set-aside-2/ and so on. It keeps the finished conversions there, even if the
-bundle isn't ready, so the next build only converts what's new, edited or still missing.
+once, and essential ones go first. `--attempt-limit TIME`, such as `30s`, stops any attempt that's still
+running after that long, so that a hung document doesn't hold up the rest. It becomes a gap or, if it's
+essential, makes the bundle not ready. Without that option there's no limit.
+
+Each build replaces draft/, and moves any files of your own from there to set-aside-1/, set-aside-2/
+and so on. It keeps the finished conversions in draft/, even if the bundle isn't ready, so the next
+build only converts what's new, edited or still missing.
 
 `send FOLDER` renames the draft to sent-1/, sent-2/ and so on. Run it first, and then file a copy.
 **Leave those folders where they are,** and last-sent.json too, which is a copy of the last one's record.
@@ -96,7 +100,7 @@ its filing-list.txt isn't read again, and its bundle.txt only by another `send`.
 - That a bundle which should be ready is, that `send` accepts it, and that settling ends. Each test run
   compares 500 random histories of ten builds with a model. They cite ranges, add, remove, reorder and
   rewrite documents, break and mend converters, and change the page length.
-- Collecting each document's pages from the converters, the retries and the deadline.
+- Collecting each document's pages from the converters, the retries, the attempt limit and the deadline.
 - Noticing that the last sent edition has been renamed, moved or edited, and that a kill, a power cut,
   a failing disk or a second run leaves each draft and edition whole.
 - Setting your own files aside. One that's saved in draft/ while a build is writing there is still lost.

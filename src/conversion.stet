@@ -18,6 +18,7 @@ pub table Failure | reason: Str {
   crashed         | "the converter crashed on every attempt"
   unfinished      | "its conversion hadn't finished when time ran out"
   not_started     | "no converter was free before time ran out"
+  stopped         | "its conversion was stopped at the attempt limit"
 }
 
 pub type Outcome = converted(Pages) | failed(Failure)
@@ -42,6 +43,7 @@ pub fn convert_all(
   documents: [Document],
   lines_per_page: Int,
   converters: Int,
+  attempt_limit: Duration,
   time_allowed: Duration,
   report: concurrent fn(Document, Outcome),
 ) -> Map<Text, Outcome> {
@@ -50,7 +52,10 @@ pub fn convert_all(
 
   // A job that's cut short says so in its own outcome.
   _ = tasks.within(time_allowed, () => tasks.each(edit jobs, max_tasks: converters, (_, job) => {
-    if not tasks.is_canceled() { job.outcome = convert(documents[job.at], lines_per_page) }
+    if not tasks.is_canceled() {
+      job.outcome = convert(documents[job.at], lines_per_page, attempt_limit)
+    }
+
     report(documents[job.at], job.outcome)
   }))
 
@@ -59,17 +64,23 @@ pub fn convert_all(
 
 data Job { at: Int, outcome: Outcome = :failed(:not_started) }
 
-fn convert(document: Document, lines_per_page: Int) -> Outcome {
+fn convert(document: Document, lines_per_page: Int, attempt_limit: Duration) -> Outcome {
   for attempt in 1..=max_attempts {
-    if attempt > 1 and tasks.sleep(backoff.delay_after(attempt - 1, 100ms, 1s)) is not :woke {
-      return :failed(:unfinished)
-    }
+    // Even a pause of 0s lets the other conversions run, before this attempt's time starts.
+    pause = if attempt == 1 { 0s } else { backoff.delay_after(attempt - 1, 100ms, 1s) }
+    if tasks.sleep(pause) is not :woke { return :failed(:unfinished) }
 
-    match Converter.convert(document, lines_per_page, attempt) {
+    reply = tasks.limit_waits(attempt_limit, () => {
+      Converter.convert(document, lines_per_page, attempt)
+    })
+
+    match reply {
       :converted(pages) => return :converted(pages)
       :rejected => return :failed(:rejected)
       :crashed | :malformed => {}
-      :timed_out | :canceled => return :failed(:unfinished)
+      // The cutoff ends a wait just as the limit does, but it also cancels this task.
+      :timed_out | :canceled =>
+        return :failed(if tasks.is_canceled() { :unfinished } else { :stopped })
     }
   }
 

@@ -11,10 +11,15 @@ fn document(id: Str, stand_in: Script, essential: Bool = false) -> Document {
 fn converted(id: Str) -> Outcome { :converted([[id]]) }
 
 // Returns the outcomes in the documents' order, and how long they took.
-fn run(documents: [Document], converters: Int, allowed: Duration) -> (List<Outcome>, Duration) {
+fn run(
+  documents: [Document],
+  converters: Int,
+  allowed: Duration,
+  attempt_limit: Duration = forever,
+) -> (List<Outcome>, Duration) {
   sim.set_max_delay(0ms)
   start = Clock.monotonic()
-  outcomes = convert_all(documents, 48, converters, allowed, (_, _) => {})
+  outcomes = convert_all(documents, 48, converters, attempt_limit, allowed, (_, _) => {})
   (documents.map(document => outcomes[document.id]), Clock.monotonic() - start)
 }
 
@@ -57,6 +62,23 @@ test "the cutoff holds while waiting to try again" {
   expect run([document("a", Script { crashes: 1 })], 1, 50ms) == ([:failed(:unfinished)], 50ms)
 }
 
+test "an attempt is stopped at the limit, frees its converter and isn't tried again" {
+  documents = [document("a", Script { ending: :hangs }), document("b", Script { seconds: 1s })]
+  expect run(documents, 1, 1m, attempt_limit: 2s) == ([:failed(:stopped), converted("b")], 3s)
+  expect Converter.convert.calls.size == 2
+}
+
+test "the pause between attempts doesn't count towards the limit" {
+  documents = [document("a", Script { seconds: 40ms, crashes: 2 })]
+  expect run(documents, 1, 1m, attempt_limit: 50ms).0 == [converted("a")]
+}
+
+test "if the cutoff comes before the limit, that's the reason" {
+  documents = ["a", "b", "c"].map(id => document(id, Script { ending: :hangs }))
+  expect run(documents, 1, 3s, attempt_limit: 2s)
+    == ([:failed(:stopped), :failed(:unfinished), :failed(:not_started)], 3s)
+}
+
 test "however the converters behave, the answer is on time and no pages go astray" (
   scripts: List<(Script, Bool)>,
   converters: u8,
@@ -71,7 +93,7 @@ test "however the converters behave, the answer is on time and no pages go astra
 
 test "lost and late replies can't put one document's pages in another's place" {
   documents = ["a", "b", "c"].map(id => document(id, Script { seconds: 1s, crashes: 1 }))
-  outcomes = simulate(() => convert_all(documents, 48, 2, 5s, (_, _) => {}))
+  outcomes = simulate(() => convert_all(documents, 48, 2, forever, 5s, (_, _) => {}))
   expect outcomes.size == 3
   for id, outcome in outcomes { expect outcome is :failed(_) or outcome == converted(id) }
 }

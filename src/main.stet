@@ -1,4 +1,4 @@
-// bundle build FOLDER --deadline WHEN [--converters N]
+// bundle build FOLDER --deadline WHEN [--converters N] [--attempt-limit TIME]
 // bundle send FOLDER
 import cli
 import error
@@ -25,16 +25,20 @@ type Command =
   | send(folder: cli.File)          // fix the draft's pages for good, for filing
 
 data Build {
-  deadline: Text,               // filing time, such as 90s or 2027-03-01T16:00:00Z
-  converters: ConverterCount?,  // convert at most N documents at a time, and not all at once
+  deadline: Text,                // filing time, such as 90s or 2027-03-01T16:00:00Z
+  converters: ConverterCount?,   // convert at most N documents at a time, and not all at once
+  attempt_limit: AttemptLimit?,  // stop an attempt that's still running after TIME, such as 30s
 }
 
 type ConverterCount = Int where it >= 1
+type AttemptLimit = Duration where it > 0s, "has to be above zero"
 
 Options is cli.Cli { command as "COMMAND" }
 
 Build is cli.Cli {
-  deadline as "--deadline WHEN", converters as "--converters N"
+  deadline as "--deadline WHEN",
+  converters as "--converters N",
+  attempt_limit as "--attempt-limit TIME"
 }
 
 // A draft is the edition that `decide` made of what the folder held, with its own filing list.
@@ -118,6 +122,7 @@ fn build(path: Path, options: Build) -> u8 {
       waiting,
       case.appeal.lines_per_page,
       options.converters else tasks.unlimited,
+      options.attempt_limit else forever,
       deadline.time_for_converters(time_left) - (Clock.monotonic() - start),
       (document, outcome) => show_progress(document, outcome),
     )

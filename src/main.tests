@@ -133,6 +133,34 @@ test "with an attempt limit, a hung exhibit makes no gaps of those behind it" wi
   })
 }
 
+test "an essential document that's stopped at the attempt limit stops the bundle" with scenarios {
+  with_case("", () => {
+    _ = report_on("--deadline 8s", `See {decision:2}.`, [
+      document("decision", "one two", true, slow),
+    ])
+    revised = [document("decision", "one revised", true, slow)]
+    expect report_on("--deadline 60s --attempt-limit 500ms", `See {decision:2}.`, revised, 1) == """
+      NOT READY: there is no bundle to file.
+
+      - decision is essential, but its conversion was stopped at the attempt
+        limit.
+
+      """
+  })
+}
+
+test "an attempt limit has to be a length of time above zero" with scenarios {
+  with_case(usual_case(""), () => {
+    list = run_command(build_command).stdout
+    write_file("case/case.json", case_file("None.", []))
+    limit = each("0s", "-1s", "30", "soon", "2027-03-01T16:00:00Z")
+    result = run_command("{build_command} --attempt-limit {limit}")
+    expect result.exit_code == 2 and result.stdout == ""
+    expect result.stderr.contains("--attempt-limit")
+    expect read_file("case/draft/filing-list.txt") == list
+  })
+}
+
 // How long each attempt takes, against a limit of 10 s.
 table Pace   | seconds: Int {
   quick      | 1

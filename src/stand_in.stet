@@ -12,7 +12,9 @@ pub StandIn is Converter {
     script = document.stand_in
     will_crash = attempt <= script.crashes
     time = if script.ending is :hangs and not will_crash { forever } else { script.seconds }
-    if tasks.sleep(time) is not :woke { return :canceled }
+
+    // A sleep of 0s would wait for the other conversions, and so use up this attempt's time.
+    if time > 0s and tasks.sleep(time) is not :woke { return :canceled }
     if will_crash { return :crashed }
     if script.ending is :rejects { return :rejected }
 

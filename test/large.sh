@@ -44,3 +44,9 @@ write_case converts
 grep -q 'READY: .* to insert, 0 gaps' out
 "$PROGRAM" send case > out
 test "$(count_right_citations case/sent-2/bundle.txt)" = "3000 of 3000"
+
+# The time that the other documents take to be set into pages doesn't count against an attempt.
+mkdir instant
+sed 's/"seconds":1/"seconds":0/g' case/case.json > instant/case.json
+"$PROGRAM" build instant --deadline 2m --attempt-limit 1ms > out 2> err
+grep -q 'READY: .*, 0 gaps' out

@@ -37,6 +37,10 @@ diff out case/draft/filing-list.txt
 expect_text case/draft/bundle.txt 'see the gap at page 11'
 expect_exit 0 "$PROGRAM" send case
 
+# With an attempt limit, it doesn't wait for the deadline.
+expect_exit 0 "$PROGRAM" build case --deadline 1h --attempt-limit 200ms
+expect_text out 'stopped at the attempt limit'
+
 sed 's/"hangs"/"converts"/' "$example" > case/case.json
 expect_exit 0 "$PROGRAM" build case --deadline 1m
 expect_text out '11A-11B  Letter from Dr Okafor'
