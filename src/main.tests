@@ -571,6 +571,51 @@ test "a build warns when a gap's id has been given to another document" with sce
   })
 }
 
+test "a new index gives both names of a gap that has been retitled" with scenarios {
+  others: List<Text> = [document("form", "one two"), document("statement", "one")]
+  gp = document("gp", "dear doctor", stand_in: hangs).replace(`"kind":"form"`, `"kind":"letter"`)
+  was = [gp.replace(`"title":"gp"`, `"title":"GP letter"`)] + others
+  now = [gp.replace(`"title":"gp"`, `"title":"Letter from Dr Okafor","date":"2026-11-03"`)] + others
+  with_case("", () => {
+    options = "--deadline 60s --attempt-limit 500ms"
+    _ = report_on(options, `See {form:2}.`, was)
+    expect run_command("send case").exit_code == 0
+    sent = reader.sheets(text_of("case/sent-1/bundle.txt"))
+    expect report_on(options, `See {form:2}.`, now).starts_with("NOTHING NEW")
+
+    write_file(
+      "case/case.json",
+      case_file(`See {form:2} and {gp}.`, now)
+        .replace(`"argument"`, `"lines_per_page":10,"argument"`),
+    )
+    result = run_command("build case {options}")
+    sheets = reader.sheets(text_of("case/draft/bundle.txt"))
+    reader.expect_numbering(sheets, sent)
+    expect reader.latest(sheets, "Index").contains(
+      " 3 GAP: GP letter (letter). Now called Letter from Dr Okafor (letter, 2026-11-03). 4-5 "
+    )
+    expect result.exit_code == 0 and result.stdout == """
+      Appeal
+      READY: 3 pages to insert, 1 gap. The numbers settled in 3 rounds.
+
+      Filing list for edition 2
+      1A-1B  Index, edition 2
+      2A     Argument, edition 2
+
+      Gaps
+      3  gp: its conversion was stopped at the attempt limit. It's cited in
+         paragraph 1.
+
+      Gap sheets to check
+      3  gp is now "Letter from Dr Okafor (letter, 2026-11-03)", but this
+         sheet was sent as "GAP: GP letter (letter)". If it's another
+         document, give it a new id.
+
+      """
+    expect run_command("send case").exit_code == 0
+  })
+}
+
 test "a draft that's out of date, or has been tampered with, isn't sent" with scenarios {
   with_case(usual_case(hangs), () => {
     build_and_send()
