@@ -4,7 +4,6 @@
 SPEC.md is a short brief. These are the readings that the program takes, and the owner may want others.
 
 - **What if a copy of an unsent draft is named as a sent folder?** It should never stop a run, but rule 4 comes first in two cases. A copy of edition N's draft that's named exactly sent-N counts as that edition, since it may be standing in for a lost folder. And a copy of an earlier version's draft can't be told from a folder that that version fixed, so it's treated as one. Apart from those, a copy only stops a `send` that needs its name.
-- **What if a missing document is retitled after its gap sheet was sent?** The sheet and its index row keep the old title, and citations of that id still point to it. That alone makes no new edition. Each build warns of it under "Gap sheets to check" until the document is sent, in case the id now means another document. Refusing would be safer, but would also stop a late letter whose date has been filled in.
 
 ## Rules that must always hold
 1. Every reference in a finished bundle points to the right page of the right document.
@@ -37,6 +36,7 @@ SPEC.md is a short brief. These are the readings that the program takes, and the
 - Text is wrapped at 72 columns, and runs of spaces become one. Blank lines at the end of a paragraph or an item are dropped. A word or a reference is never split, so a longer word overhangs.
 - A late document goes behind its gap sheet, or else behind the one before it in case.json. If suffixed pages are there already, it goes behind those, whatever the order in case.json. Suffixes run from A to Z, and then AA, AB.
 - A document that has been sent can't be edited or taken out of case.json: the bundle isn't ready until it's put back. A new version needs a new id. One that's only a gap may be taken out, and its sheet stays.
+- If a sent gap is still open and its document's name in case.json now differs, a new index's row gives both: `GAP: GP letter (letter). Now called Letter from Dr Okafor (letter, 2026-11-03).` The sheet keeps the old name, and citations still point to it. Each build warns of it under "Gap sheets to check" until the document is sent, in case the id now means another document. The bundle is still ready, and retitling alone makes no edition.
 - A later edition is made only for a new document, a new gap or a reworded argument. Its argument is issued again if it was reworded, or cites a gap that has been filled.
 - `send` works the draft out again, and refuses it if case.json, edition.json, bundle.txt or filing-list.txt has changed since the build. It takes each gap's reason from the draft's failures.json. Sending twice does no harm, and the second time it stops if the fixed bundle.txt has been changed or removed.
 - A run that finds another at work in the same folder stops at once, and doesn't wait.

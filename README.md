@@ -104,7 +104,7 @@ its filing-list.txt isn't read again, and its bundle.txt only by another `send`.
 - Noticing that the last sent edition has been renamed, moved or edited, and that a kill, a power cut,
   a failing disk or a second run leaves each draft and edition whole.
 - Setting your own files aside. One that's saved in draft/ while a build is writing there is still lost.
-- The warning that a sent gap sheet no longer has its document's name.
+- The warning that a sent gap sheet no longer has its document's name, and the index's "Now called".
 - Size. With 2,000 documents and 20,000 full pages, a build takes about 2 s beyond the converters' time.
   Part of the work grows with the square of the number of documents, and at 30,000 it can take half a
   minute. `send` takes about as long, since it works the draft out again.

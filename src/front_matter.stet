@@ -1,13 +1,16 @@
 // The index and the argument. Both print page numbers, so both are written from a numbered bundle.
 import ./appeal { Case, Piece }
 import ./numbering { Bundle, Content, Pages, Part }
+import ./planning
 import ./references
 import ./typeset
 
 // One entry for each section, in the order of their pages.
 pub fn index_pages(case: Case, bundle: Bundle, edition: Int) -> Pages {
+  labels: Map<Text, Text> =
+    Map.of(case.appeal.documents, document => (document.id, document.label()))
   entries = List.filled_by(bundle.sections.size, at => {
-    ("{references.whole(bundle, at)}", index_entry(bundle, bundle.sections[at].content))
+    ("{references.whole(bundle, at)}", index_entry(bundle, bundle.sections[at].content, labels))
   })
 
   pages_for(
@@ -18,8 +21,9 @@ pub fn index_pages(case: Case, bundle: Bundle, edition: Int) -> Pages {
   )
 }
 
-// Sent pages stay in the bundle, so the index says which of them later pages have overtaken.
-fn index_entry(bundle: Bundle, content: Content) -> Text {
+// Sent pages stay in the bundle, so the index says which of them later pages have overtaken, and
+// what an open gap's document is now called. `labels` has each document's name of today, by its id.
+fn index_entry(bundle: Bundle, content: Content, labels: Map<Text, Text>) -> Text {
   newest = match content.part {
     :index(_) => bundle.sections.find_last_where(section => section.content.part is :index(_))
     :argument(_) => bundle.sections.find_last_where(section => section.content.part is :argument(_))
@@ -29,6 +33,10 @@ fn index_entry(bundle: Bundle, content: Content) -> Text {
 
   if newest is some(at) and bundle.sections[at].content.part != content.part {
     "{content.title}. Replaced by {typeset.unbroken(references.whole(bundle, at).in_words())}."
+  } else if content.part is :gap(id)
+      and labels.get(id) is some(label)
+      and content.title != planning.gap_title(label) {
+    "{content.title}. Now called {label}."
   } else {
     content.title
   }

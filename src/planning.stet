@@ -174,10 +174,10 @@ fn content_of(document: Document, outcome: Outcome) -> Content {
     :converted(pages) => Content { part: :document(document.id), title: document.label(), pages }
     :failed(_) => Content {
       part: :gap(document.id),
-      title: gap_title(document),
+      title: gap_title(document.label()),
       pages: [["This document was missing when this page was sent. See the latest index."]],
     }
   }
 }
 
-pub fn gap_title(document: Document) -> Text { "GAP: {document.label()}" }
+pub fn gap_title(label: Str) -> Text { "GAP: {label}" }

@@ -63,7 +63,7 @@ fn misnamed_gaps(case: Case, sent: Edition) -> List<Text> {
   var rows = List<(Text, Text)>()
   for document in planning.unsent_documents(case, sent) {
     sheet = sent.bundle.find(:gap(document.id)) else continue
-    if sheet.content.title == planning.gap_title(document) { continue }
+    if sheet.content.title == planning.gap_title(document.label()) { continue }
     warning = "{document.id} is now \"{document.label()}\", but this sheet was sent as "
       + "\"{sheet.content.title}\". If it's another document, give it a new id."
     rows.push(("{sheet.first}", warning))
