@@ -30,7 +30,7 @@ SPEC.md is a short brief. These are the readings that the program takes, and the
 - An attempt limit that isn't a length of time above zero exits with 2, names the option, and leaves the draft alone.
 - Every build that reaches a verdict keeps the conversions that finished, and those kept before. Later builds reuse them, whatever the `stand_in` now says, as long as the document stays in case.json with the same text and page length. An interrupted build may lose its own conversions, but no earlier ones.
 - Conversions are kept in draft/, so deleting that loses them. Kept pages that are damaged or altered are converted again, all of them if their file can't be read, and never stop a build.
-- A build that isn't ready, or has nothing new, replaces the draft with nothing-to-file.txt and kept-pages.json, which `send` refuses. One that stops on a mistake in case.json leaves the draft alone.
+- A build that isn't ready, or has nothing new, replaces the draft with nothing-to-file.txt and kept-pages.json, and `send` then refuses. One that stops on a mistake in case.json leaves the draft alone.
 - A build overwrites draft/'s bundle.txt, filing-list.txt, edition.json, failures.json, edition-status.txt, kept-pages.json and nothing-to-file.txt. Just before that, it moves anything else in draft/ to a new set-aside-N/, and says so.
 - A citation past a document's last page makes the bundle not ready. One of an unknown id is a mistake in case.json, and so is a brace in the argument that isn't part of a citation, or a control character other than a line break (LF or CR LF).
 - Text is wrapped at 72 columns, and runs of spaces become one. Blank lines at the end of a paragraph or an item are dropped. A word or a reference is never split, so a longer word overhangs.
@@ -41,7 +41,7 @@ SPEC.md is a short brief. These are the readings that the program takes, and the
 - `send` works the draft out again, and refuses it if case.json, edition.json, bundle.txt or filing-list.txt has changed since the build. It takes each gap's reason from the draft's failures.json. Sending twice does no harm, and the second time it stops if the fixed bundle.txt has been changed or removed.
 - A run that finds another at work in the same folder stops at once, and doesn't wait.
 - If the last sent edition's record is missing, can't be read or differs from last-sent.json, nothing is built or sent. If its folder is lost for good, copy last-sent.json to sent-N/edition.json.
-- If last-sent.json is missing, the next run copies it from the last sent-N folder, unless another folder holds a later edition that was fixed. That stops the run, and so does one that's later than last-sent.json. The message names the folder and the name that it needs.
+- If last-sent.json is missing, the next run copies it from the last sent-N folder, unless another folder holds a later edition that was fixed. Then `build` and `send` exit with 2, naming the folder and the name that it needs. They do the same if that edition is later than last-sent.json's.
 - A folder is known to be fixed by its edition-status.txt, if this account can read that. One that an earlier version fixed has none, and is only noticed if its name begins with "sent-", such as "sent-2 posted".
 - Any name that's "sent-" and a number counts as an edition, so a copy of a sent folder that's named sent-20270301 stops the run until it's renamed. A copy of an unsent draft doesn't.
 - An edition is fixed once last-sent.json has it. If `send` is stopped after that, the next run of either command marks and renames the draft, and says so.

@@ -69,9 +69,9 @@ The proofs are about runs that finish, and about the bundle's pages before they'
 - A build that isn't ready never exits with 0, and one that's ready does so only after saving its draft.
 - Pages that are reused from a draft are exactly those that the document's text is set into, whatever
   was done to the draft. Setting text into pages is only tested.
-- A build that reaches a verdict hands all its finished conversions to the draft that it saves, and no
-  kept pages are passed over if they're still right and the page length is the same. Writing them to
-  the draft and reading them back are only tested.
+- Whatever the verdict, the draft that's saved is given all the conversions that it was reached on. No
+  kept pages are passed over if they're still right and the page length is the same. Collecting the
+  conversions, writing them to the draft and reading them back are only tested.
 - A later edition keeps the number and words of every page in the last sent edition's record, and all
   the pages that it adds have suffixes. It isn't ready if a sent document's text has been changed or
   taken out of case.json. Finding that record is only tested.
