@@ -3,7 +3,8 @@
 ## Open questions
 SPEC.md is a short brief. These are the readings that the program takes, and the owner may want others.
 
-- **What if a copy of an unsent draft is named as a sent folder?** It should never stop a run, but rule 4 comes first in two cases. A copy of edition N's draft that's named exactly sent-N counts as that edition, since it may be standing in for a lost folder. And a copy of an earlier version's draft can't be told from a folder that that version fixed, so it's treated as one. Apart from those, a copy only stops a `send` that needs its name.
+- **Where does a replacement go if its gap sheet was sent somewhere else, before it gained `replaces`?** It goes behind the document that it replaces, like any replacement, and the sheet's row in the index points to it. It could go behind its sheet, like other late documents.
+- **May a sent document stop being essential, and be withdrawn?** Yes, even in one edit, since `essential` can always be changed. Rule 12 goes by what case.json says today.
 
 ## Rules that must always hold
 1. Every reference in a finished bundle points to the right page of the right document.
@@ -15,6 +16,9 @@ SPEC.md is a short brief. These are the readings that the program takes, and the
 7. A crash, or two people working at once, never leaves half a bundle or loses a sent one.
 8. A mistake in case.json's argument never costs a finished conversion, and reused pages are always exactly the document's text of today.
 9. With an attempt limit, a hung document holds a converter no longer than that.
+10. The newest argument never points to a replaced or withdrawn page without marking it so.
+11. The newest index marks exactly the documents that are replaced or withdrawn, and never calls one replaced while its replacement is missing.
+12. A ready bundle has the newest version of every essential document, not withdrawn.
 
 ## Other rules
 - "Sent" means that `send` was run. The program reaches no tribunal: a person runs `send`, and then files what it names.
@@ -34,14 +38,23 @@ SPEC.md is a short brief. These are the readings that the program takes, and the
 - A build overwrites draft/'s bundle.txt, filing-list.txt, edition.json, failures.json, edition-status.txt, kept-pages.json and nothing-to-file.txt. Just before that, it moves anything else in draft/ to a new set-aside-N/, and says so.
 - A citation past a document's last page makes the bundle not ready. One of an unknown id is a mistake in case.json, and so is a brace in the argument that isn't part of a citation, or a control character other than a line break (LF or CR LF).
 - Text is wrapped at 72 columns, and runs of spaces become one. Blank lines at the end of a paragraph or an item are dropped. A word or a reference is never split, so a longer word overhangs.
-- A late document goes behind its gap sheet, or else behind the one before it in case.json. If suffixed pages are there already, it goes behind those, whatever the order in case.json. Suffixes run from A to Z, and then AA, AB.
-- A document that has been sent can't be edited or taken out of case.json: the bundle isn't ready until it's put back. A new version needs a new id. One that's only a gap may be taken out, and its sheet stays.
+- A late document goes behind its gap sheet, or else behind the one before it in case.json, passing over any that has `replaces`. A replacement, or its gap sheet, goes behind the document that it replaces. If suffixed pages are there already, it goes behind those, whatever the order in case.json. Those that one edition adds at one place are in case.json's order. Suffixes run from A to Z, and then AA, AB.
+- A document that has been sent can't be edited or taken out of case.json: the bundle isn't ready until it's put back. A new version needs a new id. One that's only a gap may be taken out, unless its withdrawal has been sent, and its sheet stays.
 - If a sent gap is still open and its document's name in case.json now differs, a new index's row gives both: `GAP: GP letter (letter). Now called Letter from Dr Okafor (letter, 2026-11-03).` The sheet keeps the old name, and citations still point to it. Each build warns of it under "Gap sheets to check" until the document is sent, in case the id now means another document. The bundle is still ready, and retitling alone makes no edition.
-- A later edition is made only for a new document, a new gap or a reworded argument. Its argument is issued again if it was reworded, or cites a gap that has been filled.
+- A later edition is made only for a new document, a new gap, a replacement, a withdrawal or a reworded argument. Its argument is issued again if it was reworded, cites a gap that has been filled, or has a citation whose mark changes.
+- A document can be replaced once its own pages have been sent, and withdrawn once they or its gap sheet have. Otherwise the bundle isn't ready. Those reasons come last, in the order of the documents that ask for the change.
+- A document counts as replaced only once its replacement's pages are in the bundle. Replacing or withdrawing the replacement doesn't revive it. A sent document may gain `replaces`, and doesn't move.
+- A withdrawn gap is never converted or filled, even from kept pages, and isn't counted, listed or warned of as a gap.
+- A replacement or withdrawal that has taken effect in a sent edition is final. Undoing or altering it, or taking its document out, counts as changing or removing a sent document. The `replaces` of a gap, even a withdrawn one, hasn't taken effect, and may still change.
+- A new index's row has at most one note, the first that applies of "Withdrawn", "Replaced by" (the newest version in the bundle, even a withdrawn one), "In place of" (the one directly replaced) and "Now called". A gap sheet's row says "Withdrawn" only if the gap was never filled, and a filled one's always points to its own document.
+- A citation never moves to a new version. `{old ID}` gives the document's own pages, or a withdrawn gap's sheet, with "[replaced]" or "[withdrawn]" on the same line. While the document stands, it prints as an ordinary citation.
+- The filing list's "No longer relied on" has just what this edition replaces or withdraws, in page order. Its "replaced by" gives the same pages as the index.
+- These are mistakes in case.json: an ordinary citation of a document that's withdrawn or named in any `replaces`; a `replaces` that names an unknown id or goes in a circle; two replacements of one document; a document that's both withdrawn and named in a `replaces`; and an essential document that's withdrawn, or whose replacement isn't essential.
 - `send` works the draft out again, and refuses it if case.json, edition.json, bundle.txt or filing-list.txt has changed since the build. It takes each gap's reason from the draft's failures.json. Sending twice does no harm, and the second time it stops if the fixed bundle.txt has been changed or removed.
 - A run that finds another at work in the same folder stops at once, and doesn't wait.
 - If the last sent edition's record is missing, can't be read or differs from last-sent.json, nothing is built or sent. If its folder is lost for good, copy last-sent.json to sent-N/edition.json.
 - If last-sent.json is missing, the next run copies it from the last sent-N folder, unless another folder holds a later edition that was fixed. Then `build` and `send` exit with 2, naming the folder and the name that it needs. They do the same if that edition is later than last-sent.json's.
 - A folder is known to be fixed by its edition-status.txt, if this account can read that. One that an earlier version fixed has none, and is only noticed if its name begins with "sent-", such as "sent-2 posted".
-- Any name that's "sent-" and a number counts as an edition, so a copy of a sent folder that's named sent-20270301 stops the run until it's renamed. A copy of an unsent draft doesn't.
+- Any name that's "sent-" and a number counts as an edition, so a copy of a sent folder that's named sent-20270301 stops the run until it's renamed.
+- A copy of an unsent draft stops no run, with three exceptions. A copy of edition N's draft that's named exactly sent-N counts as that edition, since it may be standing in for a lost folder. A copy of an earlier version's draft can't be told from a folder that that version fixed, so it's treated as one. And any copy stops a `send` that needs its name.
 - An edition is fixed once last-sent.json has it. If `send` is stopped after that, the next run of either command marks and renames the draft, and says so.
