@@ -30,6 +30,10 @@ pub data Appeal {
   documents: List<Document>,
 }
 
+pub fn Appeal.withdraws(self, id: Str) -> Bool {
+  @documents.any(document => document.withdrawn and document.id == id)
+}
+
 type Paragraphs = List<Prose> where it.size >= 1, "can't be empty"
 
 pub data Document {
@@ -42,6 +46,7 @@ pub data Document {
   // Each item begins a new page, and runs on for as many as it needs.
   text: Paragraphs,
   stand_in: Script = Script {},
+  withdrawn: Bool = false,
 }
 
 // What the bundle calls this document.
@@ -66,7 +71,8 @@ pub Appeal is Json
 pub type Piece = words(Text) | citation(Citation)
 
 // A citation of a whole document, or of some of its own pages, which count from 1.
-pub data Citation { id: Text, pages: Range? = none }
+// Only one that's written with "old" may be of a document that's no longer relied on.
+pub data Citation { id: Text, pages: Range? = none, is_old: Bool = false }
 pub data Range { from: PageInDocument, to: PageInDocument } where from <= to
 
 // An appeal whose ids are all different, and whose argument cites only those.
@@ -107,9 +113,10 @@ pub fn Case.of(take appeal: Appeal) -> Case {
     }
   }
 
+  retired = retired_ids(appeal.documents)
   var paragraphs = List<List<Piece>>()
   for at, paragraph in appeal.argument {
-    paragraphs.push(split_paragraph(paragraph, ids) catch e {
+    paragraphs.push(split_paragraph(paragraph, ids, retired) catch e {
       fail Invalid { why: "paragraph {at + 1} of the argument {e.why}" }
     })
   }
@@ -117,7 +124,22 @@ pub fn Case.of(take appeal: Appeal) -> Case {
   Case { appeal, paragraphs }
 }
 
-fn split_paragraph(paragraph: Str, ids: Set<Text>) -> List<Piece> {
+// The documents that the case file withdraws. It fails if one of them can't be.
+fn retired_ids(documents: [Document]) -> Set<Text> {
+  var retired = Set<Text>()
+  for document in documents {
+    if not document.withdrawn { continue }
+    if document.essential {
+      fail Invalid { why: "{document.id} is essential, so it can't be withdrawn" }
+    }
+
+    _ = retired.add(document.id)
+  }
+
+  retired
+}
+
+fn split_paragraph(paragraph: Str, ids: Set<Text>, retired: Set<Text>) -> List<Piece> {
   var pieces = List<Piece>(), rest = paragraph
   loop {
     (words, opened) = rest.cut('{')
@@ -134,16 +156,24 @@ fn split_paragraph(paragraph: Str, ids: Set<Text>) -> List<Piece> {
       fail Invalid { why: "cites {citation.id}, but no document has that id" }
     }
 
+    if retired.has(citation.id) and not citation.is_old {
+      fail Invalid {
+        why: "cites {citation.id}, which the case file replaces or withdraws. "
+          + "To mention it anyway, write \{old {inside}}",
+      }
+    }
+
     pieces.push(:citation(citation))
   }
 }
 
 fn parse_citation(text: Str) -> Citation? {
-  (id, pages) = text.cut(':')
+  is_old = text.starts_with("old ")
+  (id, pages) = text.trim_prefix("old ").cut(':')
   if not is_id(id) { return none }
 
-  (first, last) = (pages else return Citation { id }).cut('-')
+  (first, last) = (pages else return Citation { id, is_old }).cut('-')
   from = try PageInDocument.of(try first.parse_digits(10))
   to = try PageInDocument.of(try (last else first).parse_digits(10))
-  if from <= to { Citation { id, pages: Range { from, to } } } else { none }
+  if from <= to { Citation { id, pages: Range { from, to }, is_old } } else { none }
 }

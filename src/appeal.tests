@@ -31,6 +31,38 @@ test "a citation that can't be followed is refused" {
   expect refusal(source("\{{inside}}")).contains("but a citation looks like")
 }
 
+test "a citation may begin with old, which is also a good id" {
+  expected: List<Piece> = [
+    :citation(Citation { id: "old" }),
+    :citation(Citation { id: "old", is_old: true }),
+    :citation(Citation { id: "old", pages: Range { from: 2, to: 3 }, is_old: true }),
+  ]
+  expect parse(source(`{old}{old old}{old old:2-3}`, exhibit("old"))).paragraphs == [expected]
+
+  inside = each("old ", "old  gp", "old old gp", "Old gp", "old gp:0")
+  expect refusal(source("\{{inside}}")).contains("but a citation looks like")
+}
+
+// A document that isn't essential, with these fields too.
+fn exhibit(id: Str, fields: [Text] = []) -> Text {
+  letter
+    .replace(`"gp"`, ([json.quote(id)] + fields).join(","))
+    .replace(`"essential":true`, `"essential":false`)
+}
+
+fn essential(document: Str) -> Text { document.replace(`"essential":false`, `"essential":true`) }
+
+const withdrawn = `"withdrawn":true`
+
+test "a withdrawn document can't be essential, or be cited in the ordinary way" {
+  gp = exhibit("gp", [withdrawn])
+  expect refusal(source(`{old gp:2}`, gp)) == "accepted"
+  expect refusal(source(`{old gp} {gp:2}`, gp))
+    == "paragraph 1 of the argument cites gp, which the case file replaces or withdraws. "
+      + `To mention it anyway, write {old gp:2}`
+  expect refusal(source("x", essential(gp))) == "gp is essential, so it can't be withdrawn"
+}
+
 test "a document that is described wrongly is refused" {
   expect refusal(source("x", "{letter},{letter}")) == "two documents have the id gp"
 

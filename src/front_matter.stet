@@ -1,5 +1,6 @@
 // The index and the argument. Both print page numbers, so both are written from a numbered bundle.
 import ./appeal { Case, Piece }
+import ./marking { Marks }
 import ./numbering { Bundle, Content, Pages, Part }
 import ./planning
 import ./references
@@ -9,8 +10,12 @@ import ./typeset
 pub fn index_pages(case: Case, bundle: Bundle, edition: Int) -> Pages {
   labels: Map<Text, Text> =
     Map.of(case.appeal.documents, document => (document.id, document.label()))
+  marks = marking.marks(case.appeal)
   entries = List.filled_by(bundle.sections.size, at => {
-    ("{references.whole(bundle, at)}", index_entry(bundle, bundle.sections[at].content, labels))
+    (
+      "{references.whole(bundle, at)}",
+      index_entry(bundle, bundle.sections[at].content, labels, marks),
+    )
   })
 
   pages_for(
@@ -23,7 +28,7 @@ pub fn index_pages(case: Case, bundle: Bundle, edition: Int) -> Pages {
 
 // Sent pages stay in the bundle, so the index says which of them later pages have overtaken, and
 // what an open gap's document is now called. `labels` has each document's name of today, by its id.
-fn index_entry(bundle: Bundle, content: Content, labels: Map<Text, Text>) -> Text {
+fn index_entry(bundle: Bundle, content: Content, labels: Map<Text, Text>, marks: Marks) -> Text {
   newest = match content.part {
     :index(_) => bundle.sections.find_last_where(section => section.content.part is :index(_))
     :argument(_) => bundle.sections.find_last_where(section => section.content.part is :argument(_))
@@ -31,7 +36,9 @@ fn index_entry(bundle: Bundle, content: Content, labels: Map<Text, Text>) -> Tex
     :document(_) => none
   }
 
-  if newest is some(at) and bundle.sections[at].content.part != content.part {
+  if marking.mark_on(content.part, bundle, marks) == :withdrawn {
+    "{content.title}. Withdrawn."
+  } else if newest is some(at) and bundle.sections[at].content.part != content.part {
     "{content.title}. Replaced by {typeset.unbroken(references.whole(bundle, at).in_words())}."
   } else if content.part is :gap(id)
       and labels.get(id) is some(label)
@@ -44,10 +51,11 @@ fn index_entry(bundle: Bundle, content: Content, labels: Map<Text, Text>) -> Tex
 
 // Every citation has to have a reference in this bundle.
 pub fn argument_pages(case: Case, bundle: Bundle, edition: Int) -> Pages {
+  marks = marking.marks(case.appeal)
   var lines = title_block(case, "ARGUMENT", edition)
   for at, paragraph in case.paragraphs {
     if at > 0 { lines.push("") }
-    text = paragraph.map(piece => in_words(piece, bundle)).join("")
+    text = paragraph.map(piece => in_words(piece, bundle, marks)).join("")
     lines.append(typeset.wrap(text, label: "{at + 1}. "))
   }
 
@@ -64,12 +72,12 @@ fn title_block(case: Case, name: Str, edition: Int) -> List<Text> {
   typeset.wrap(case.appeal.title) + [heading, ""]
 }
 
-fn in_words(piece: Piece, bundle: Bundle) -> Text {
+fn in_words(piece: Piece, bundle: Bundle, marks: Marks) -> Text {
   match piece {
     :words(words) => words
     :citation(citation) => {
       reference = references.refer(bundle, citation) else panic("citations are checked first")
-      typeset.unbroken(reference.in_words())
+      typeset.unbroken(reference.in_words(marks.get(citation.id)))
     }
   }
 }

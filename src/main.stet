@@ -116,7 +116,7 @@ fn build(path: Path, options: Build) -> u8 {
   case = folder.read_case()
   sent = folder.last_sent()
   var outcomes = kept_outcomes(folder, case)
-  waiting = planning.unsent_documents(case, sent).filter(document => not outcomes.has(document.id))
+  waiting = planning.awaited_documents(case, sent).filter(document => not outcomes.has(document.id))
   new_outcomes = with Converter = StandIn {} {
     conversion.convert_all(
       waiting,

@@ -2,6 +2,7 @@
 import json { Json }
 import ./appeal { Appeal, Case, Document }
 import ./conversion { Outcome }
+import ./marking
 import ./numbering { Bundle, Content, Part }
 
 // The whole bundle as it stands after one filing, and the case file that it was made from.
@@ -47,6 +48,7 @@ pub data Plan {
   edition: EditionNumber,
   sent: Bundle,  // This is empty for the first edition.
   has_argument: Bool,
+  changes_marks: Bool = false,
   exhibits: List<Exhibit>,
 }
 
@@ -74,14 +76,23 @@ spec fn are_new(exhibits: [Exhibit], sent: Bundle) -> Bool {
   }
 }
 
-// The documents that have to be converted. Those that have been sent keep the pages that they had.
-pub fn unsent_documents(case: Case, sent: Edition?) -> List<Document> {
-  case.appeal.documents.filter(document => {
-    not (sent is some(last) and last.bundle.has(:document(document.id)))
-  })
+pub fn was_sent(part: Part, sent: Edition?) -> Bool { sent is some(last) and last.bundle.has(part) }
+
+// Whether a document has to be converted. One that has been sent keeps the pages that it had. A
+// withdrawn gap is never filled, even if the case file tries to take the withdrawal back.
+pub fn is_awaited(document: Document, sent: Edition?) -> Bool {
+  last = sent else return true
+  if last.bundle.has(:document(document.id)) { return false }
+
+  is_withdrawn = document.withdrawn or last.appeal.withdraws(document.id)
+  not (is_withdrawn and last.bundle.has(:gap(document.id)))
 }
 
-// `outcomes` has an entry for each of the unsent documents.
+pub fn awaited_documents(case: Case, sent: Edition?) -> List<Document> {
+  case.appeal.documents.filter(document => is_awaited(document, sent))
+}
+
+// `outcomes` has an entry for each of the awaited documents.
 pub fn Plan.new(case: Case, sent: Edition?, outcomes: Map<Text, Outcome>) -> Plan {
   proved require if sent is some(last) { last.is_sound() }
   claim result.case == case and result.is_sound()
@@ -92,7 +103,7 @@ pub fn Plan.new(case: Case, sent: Edition?, outcomes: Map<Text, Outcome>) -> Pla
   }
 
   claim every document in case.appeal.documents {
-    provides(result.sent, result.exhibits, document, outcomes)
+    if is_awaited(document, sent) { provides(result.sent, result.exhibits, document, outcomes) }
   }
 
   claim if sent is some(last) and not result.has_argument {
@@ -101,34 +112,48 @@ pub fn Plan.new(case: Case, sent: Edition?, outcomes: Map<Text, Outcome>) -> Pla
     }
   }
 
-  last = sent else {
-    exhibits = new_exhibits(case, Bundle.new(), outcomes)
-    return Plan { case, edition: 1, sent: Bundle.new(), has_argument: true, exhibits }
+  exhibits = new_exhibits(case, sent, outcomes)
+  last = sent
+    else return Plan { case, edition: 1, sent: Bundle.new(), has_argument: true, exhibits }
+
+  was = marking.marks(last.appeal)
+  now = marking.marks(case.appeal)
+
+  // The argument is issued again if it was reworded, or cites what this edition adds or marks.
+  has_argument = case.appeal.argument != last.appeal.argument
+    or exhibits.any(exhibit => {
+      exhibit.content.part is :document(id) | :gap(id) and not case.paragraphs_citing(id).is_empty()
+    })
+    or case.paragraphs.any(paragraph => {
+      paragraph.any(piece => piece is :citation(cited) and now.get(cited.id) != was.get(cited.id))
+    })
+
+  Plan {
+    case,
+    edition: last.number + 1,
+    sent: last.bundle,
+    has_argument,
+    changes_marks: now != was,
+    exhibits,
   }
-
-  // The argument is issued again if it was reworded, or cites something that this edition adds.
-  exhibits = new_exhibits(case, last.bundle, outcomes)
-  has_argument = case.appeal.argument != last.appeal.argument or exhibits.any(exhibit => {
-    exhibit.content.part is :document(id) | :gap(id) and not case.paragraphs_citing(id).is_empty()
-  })
-
-  Plan { case, edition: last.number + 1, sent: last.bundle, has_argument, exhibits }
 }
 
-pub fn Plan.adds_nothing(self) -> Bool { @exhibits.is_empty() and not @has_argument }
+pub fn Plan.adds_nothing(self) -> Bool {
+  @exhibits.is_empty() and not @has_argument and not @changes_marks
+}
 
 pub fn outcome_of(document: Document, outcomes: Map<Text, Outcome>) -> read Outcome {
-  outcomes.get(document.id) else panic("an unsent document goes to the converters")
+  outcomes.get(document.id) else panic("an awaited document goes to the converters")
 }
 
-// The document has been sent, or is added as it was converted, or else has a gap sheet.
+// The document is added as it was converted, or else has a gap sheet.
 pub spec fn provides(
   sent: Bundle,
   exhibits: [Exhibit],
   document: Document,
   outcomes: Map<Text, Outcome>,
 ) -> Bool {
-  sent.has(:document(document.id)) or match outcomes.get(document.id) {
+  match outcomes.get(document.id) {
     some(:converted(pages)) => any exhibit in exhibits {
       exhibit.content.part == :document(document.id) and exhibit.content.pages == pages
     }
@@ -139,9 +164,13 @@ pub spec fn provides(
 }
 
 // A document goes behind its own gap sheet, or else behind the one before it in the case file.
-fn new_exhibits(case: Case, sent: Bundle, outcomes: Map<Text, Outcome>) -> List<Exhibit> {
-  claim every document in case.appeal.documents { provides(sent, result, document, outcomes) }
-  claim are_new(result, sent)
+fn new_exhibits(case: Case, sent: Edition?, outcomes: Map<Text, Outcome>) -> List<Exhibit> {
+  spec bundle = sent?.bundle else Bundle.new()
+  claim every document in case.appeal.documents {
+    if is_awaited(document, sent) { provides(bundle, result, document, outcomes) }
+  }
+
+  claim are_new(result, bundle)
 
   var exhibits = List<Exhibit>(), previous = Part.argument(1)
   for at, document in case.appeal.documents {
@@ -152,14 +181,16 @@ fn new_exhibits(case: Case, sent: Bundle, outcomes: Map<Text, Outcome>) -> List<
       }
     }
 
-    if sent.has(:document(document.id)) {
+    if was_sent(:document(document.id), sent) {
       previous = :document(document.id)
       continue
     }
 
-    if sent.has(:gap(document.id)) { previous = :gap(document.id) }
+    if was_sent(:gap(document.id), sent) { previous = :gap(document.id) }
+    if not is_awaited(document, sent) { continue }
+
     content = content_of(document, outcome_of(document, outcomes))
-    if not sent.has(content.part) {
+    if not was_sent(content.part, sent) {
       exhibits.push(Exhibit { content, follows: previous })
       previous = content.part
     }

@@ -1,5 +1,6 @@
 // Turns a citation of a document's own pages into the numbers that they have in the bundle.
 import ./appeal { Citation }
+import ./marking { Mark }
 import ./numbering { Bundle, PageNumber, Section }
 
 // The pages that are numbered from `first` to `last`.
@@ -17,8 +18,10 @@ pub fn Span.in_words(self) -> Text {
   if @first == @last { "page {self}" } else { "pages {self}" }
 }
 
-pub fn Reference.in_words(self) -> Text {
+// `mark` is the cited document's.
+pub fn Reference.in_words(self, mark: Mark?) -> Text {
   match self {
+    :pages(span) | :gap(span) if mark is some(found) => "{span.in_words()} [{found.name}]"
     :pages(span) => span.in_words()
     :gap(span) => "[missing: see the gap at {span.in_words()}]"
   }

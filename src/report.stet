@@ -1,6 +1,7 @@
 // What the clinic reads at the deadline: the filing list, or why there isn't one.
 import ./appeal { Case }
 import ./conversion { Outcome }
+import ./marking
 import ./numbering { Bundle }
 import ./planning { Edition }
 import ./references
@@ -8,7 +9,7 @@ import ./settling { Settled }
 import ./typeset
 import ./verdict { Problem }
 
-// Lists the pages that this edition adds to `sent`, and every gap that's still open.
+// Lists the pages that this edition adds to `sent`, those that it marks, and every open gap.
 pub fn filing_list(
   case: Case,
   sent: Edition?,
@@ -29,7 +30,26 @@ pub fn filing_list(
   summary = "READY: {counts}. The numbers settled in {settled.rounds} rounds."
   heading = "Filing list for edition {settled.edition.number}"
   warnings = if sent is some(last) { misnamed_gaps(case, last) } else { [] }
-  join(case, summary, [heading] + typeset.columns(to_file) + headed_list("Gaps", gaps) + warnings)
+  marked = if sent is some(last) { newly_marked(last, settled.edition) } else { [] }
+  join(
+    case,
+    summary,
+    [heading] + typeset.columns(to_file) + marked + headed_list("Gaps", gaps) + warnings,
+  )
+}
+
+fn newly_marked(sent: Edition, next: Edition) -> List<Text> {
+  was = marking.marks(sent.appeal)
+  now = marking.marks(next.appeal)
+  var rows = List<(Text, Text)>()
+  for at, section in next.bundle.sections {
+    mark = marking.mark_on(section.content.part, next.bundle, now) else continue
+    if section.content.part is :document(id) | :gap(id) and not was.has(id) {
+      rows.push(("{references.whole(next.bundle, at)}", "{id}: {mark.name}."))
+    }
+  }
+
+  headed_list("No longer relied on", rows)
 }
 
 pub fn nothing_new(case: Case, sent: Edition, outcomes: Map<Text, Outcome>) -> Text {
@@ -47,9 +67,10 @@ fn join(case: Case, summary: Str, details: [Text]) -> Text {
 }
 
 fn open_gaps(case: Case, bundle: Bundle, outcomes: Map<Text, Outcome>) -> List<(Text, Text)> {
+  marks = marking.marks(case.appeal)
   var gaps = List<(Text, Text)>()
   for at, section in bundle.sections {
-    if section.content.part is :gap(id) and not bundle.has(:document(id)) {
+    if section.content.part is :gap(id) and not marks.has(id) and not bundle.has(:document(id)) {
       gaps.push(("{references.whole(bundle, at)}", gap_note(id, case, outcomes)))
     }
   }
@@ -61,7 +82,7 @@ fn open_gaps(case: Case, bundle: Bundle, outcomes: Map<Text, Outcome>) -> List<(
 // whether the name was corrected, or the id was given to another document.
 fn misnamed_gaps(case: Case, sent: Edition) -> List<Text> {
   var rows = List<(Text, Text)>()
-  for document in planning.unsent_documents(case, sent) {
+  for document in planning.awaited_documents(case, sent) {
     sheet = sent.bundle.find(:gap(document.id)) else continue
     if sheet.content.title == planning.gap_title(document.label()) { continue }
     warning = "{document.id} is now \"{document.label()}\", but this sheet was sent as "
@@ -100,6 +121,7 @@ fn in_words(problem: Problem) -> Text {
     :changed_after_sending(id) =>
       "{id} has changed since it was sent. Put it back, and add the new version under another id."
     :removed_after_sending(id) => "{id} has been sent, so it has to stay in the case file."
+    :withdrawn_before_sending(id) => "{id} hasn't been sent, so it can't be withdrawn."
     :no_such_page(paragraph, id, cited, size) => "Paragraph {paragraph} cites page {cited} of {id}, which has {size.with_noun("page", "pages")}."
   }
 }

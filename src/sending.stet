@@ -70,10 +70,10 @@ pub fn refusal(case: Case, sent: Edition?, draft: Draft) -> Refusal? {
   none
 }
 
-// Returns none if an unsent document has neither its own pages in the draft, nor a failure.
+// Returns none if an awaited document has neither its own pages in the draft, nor a failure.
 fn outcomes_behind(case: Case, sent: Edition?, draft: Draft) -> Map<Text, Outcome>? {
   var outcomes = Kept.in_draft(draft.edition).outcomes_for(case)
-  for document in planning.unsent_documents(case, sent) {
+  for document in planning.awaited_documents(case, sent) {
     if outcomes.has(document.id) { continue }
     outcomes[document.id] = :failed(try draft.failures.by_id.get(document.id))
   }

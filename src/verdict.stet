@@ -3,7 +3,7 @@ import ./appeal { Case, Citation, Document }
 import ./conversion { Failure, Outcome }
 import ./front_matter { argument_pages, index_pages }
 import ./numbering { Bundle }
-import ./planning { Edition, Plan, outcome_of }
+import ./planning { Edition, Plan, is_awaited, outcome_of, was_sent }
 import ./references
 import ./settling { Settled }
 
@@ -22,8 +22,9 @@ pub type Problem =
   | no_such_page(paragraph: Int, id: Text, cited: Int, size: Int)
   | changed_after_sending(id: Text)
   | removed_after_sending(id: Text)
+  | withdrawn_before_sending(id: Text)
 
-// `sent` is the last edition that was sent, and `outcomes` has an entry for each unsent document.
+// `sent` is the last edition that was sent, and `outcomes` has an entry for each awaited document.
 pub fn decide(case: Case, sent: Edition?, outcomes: Map<Text, Outcome>) -> Verdict {
   proved require if sent is some(last) { last.is_sound() }
 
@@ -87,9 +88,10 @@ pub fn decide(case: Case, sent: Edition?, outcomes: Map<Text, Outcome>) -> Verdi
   claim if result is not :not_ready(_) and sent is some(last) { keeps_sent_documents(case, last) }
 
   plan = Plan(case, sent, outcomes)
-  var problems = missing_essentials(case, plan.sent, outcomes)
+  var problems = missing_essentials(case, sent, outcomes)
   if sent is some(last) { problems += altered_documents(case, last) }
   problems += broken_citations(case, settling.rough_bundle(plan))
+  problems += premature_changes(case, sent)
 
   if not problems.is_empty() { return :not_ready(problems) }
   if sent is some(last) and plan.adds_nothing() { return :nothing_new(last) }
@@ -105,16 +107,16 @@ pub fn decide(case: Case, sent: Edition?, outcomes: Map<Text, Outcome>) -> Verdi
   :ready(settled)
 }
 
-fn missing_essentials(case: Case, sent: Bundle, outcomes: Map<Text, Outcome>) -> List<Problem> {
+fn missing_essentials(case: Case, sent: Edition?, outcomes: Map<Text, Outcome>) -> List<Problem> {
   claim result.is_empty() == every document in case.appeal.documents {
     not document.essential
-      or sent.has(:document(document.id))
+      or not is_awaited(document, sent)
       or outcomes.get(document.id) is some(:converted(_))
   }
 
   var problems = List<Problem>()
   for document in case.appeal.documents {
-    if not document.essential or sent.has(:document(document.id)) { continue }
+    if not document.essential or not is_awaited(document, sent) { continue }
     if outcome_of(document, outcomes) is :failed(failure) {
       problems.push(:essential_missing(document.id, failure))
     }
@@ -136,15 +138,31 @@ fn altered_documents(case: Case, sent: Edition) -> List<Problem> {
   claim if result.is_empty() { keeps_sent_documents(case, sent) }
 
   sent.appeal.documents.filter_map(was => {
-    if not sent.bundle.has(:document(was.id)) { return none }
+    has_pages = sent.bundle.has(:document(was.id))
+    if not has_pages and not was.withdrawn { return none }
     now = case.appeal.documents.first_where(document => document.id == was.id)
       else return Problem.removed_after_sending(was.id)
 
-    if prints_the_same(was, now) { none } else { Problem.changed_after_sending(was.id) }
+    is_changed =
+      (has_pages and not prints_the_same(was, now)) or (was.withdrawn and not now.withdrawn)
+    if is_changed { Problem.changed_after_sending(was.id) } else { none }
   })
 }
 
 fn prints_the_same(a: Document, b: Document) -> Bool { a.label() == b.label() and a.text == b.text }
+
+fn premature_changes(case: Case, sent: Edition?) -> List<Problem> {
+  var problems = List<Problem>()
+  for document in case.appeal.documents {
+    if document.withdrawn
+        and not was_sent(:document(document.id), sent)
+        and not was_sent(:gap(document.id), sent) {
+      problems.push(:withdrawn_before_sending(document.id))
+    }
+  }
+
+  problems
+}
 
 fn broken_citations(case: Case, bundle: Bundle) -> List<Problem> {
   var problems = List<Problem>()
