@@ -223,18 +223,27 @@ fn CaseFolder.drafted_failures(self) -> Failures {
   }
 }
 
-pub fn CaseFolder.save_ready(self, edition: Edition, failures: Failures, filing_list: Str) {
+pub fn CaseFolder.save_ready(
+  self,
+  edition: Edition,
+  failures: Failures,
+  filing_list: Str,
+  kept: Kept?,
+) {
   bundle = typeset.print_bundle(edition.bundle)
   record = json.encode(edition)
   reasons = json.encode(failures)
   unsent = Status.unsent(edition.number).line()
-  @replace_draft([
+  pages = kept.map(conversions => json.encode(conversions))
+  var files: List<(DraftFile, Str)> = [
     (:bundle, bundle),
     (:filing_list, filing_list),
     (:record, record),
     (:failures, reasons),
     (:status, unsent),
-  ])
+  ]
+  if pages is some(text) { files.push((:kept, text)) }
+  @replace_draft(files)
 }
 
 // This takes away any earlier draft's bundle, so that nobody files it by mistake. Its

@@ -42,7 +42,7 @@ Build is cli.Cli {
 }
 
 // A draft is the edition that `decide` made of what the folder held, with its own filing list.
-claim before CaseFolder.save_ready(_, edition, _, filing_list) {
+claim before CaseFolder.save_ready(_, edition, _, filing_list, _) {
   last CaseFolder.read_case returned case
     and last CaseFolder.last_sent returned sent
     and last verdict.decide(case, sent, _) returned :ready(settled)
@@ -133,7 +133,8 @@ fn build(path: Path, options: Build) -> u8 {
   (exit_code, text) = match verdict.decide(case, sent, outcomes) {
     :ready(settled) => {
       filing_list = report.filing_list(case, sent, settled, outcomes)
-      folder.save_ready(settled.edition, Failures.among(outcomes), filing_list)
+      kept = Kept.needed_beside(settled.edition, case, outcomes)
+      folder.save_ready(settled.edition, Failures.among(outcomes), filing_list, kept)
       (u8(0), filing_list)
     }
     :nothing_new(last) => {

@@ -687,6 +687,22 @@ test "a withdrawal needs something sent, and is final once it's sent itself" wit
   })
 }
 
+test "kept pages don't fill a withdrawn gap, and are still there if it's taken back in time"
+    with scenarios {
+  hung = document("gp", "dear", stand_in: hangs)
+  with_case("", () => {
+    _ = sent_report("None.", [hung])
+    filled = report_on("--deadline 8s", "None.", [document("gp", "dear")])
+    for _ in 0..2 {
+      expect report_on("--deadline 8s", "None.", [withdrawn(hung)])
+        .ends_with("1A  Index, edition 2\n\nNo longer relied on\n3  gp: withdrawn.\n")
+    }
+
+    if each(true, false) { expect report_on("--deadline 8s", "None.", [hung]) == filled }
+    expect run_command("send case").exit_code == 0
+  })
+}
+
 test "a filled gap's sheet still points to its document when that's withdrawn" with scenarios {
   with_case("", () => {
     _ = sent_report("None.", [document("gp", "dear", stand_in: rejects)])
