@@ -34,6 +34,11 @@ pub fn Appeal.withdraws(self, id: Str) -> Bool {
   @documents.any(document => document.withdrawn and document.id == id)
 }
 
+// The id that each replacement names, by its own id.
+pub fn Appeal.earlier_versions(self) -> Map<Text, Text> {
+  Map.of_pairs(@documents.filter_map(document => ("{document.id}", try document.replaces)))
+}
+
 type Paragraphs = List<Prose> where it.size >= 1, "can't be empty"
 
 pub data Document {
@@ -46,6 +51,7 @@ pub data Document {
   // Each item begins a new page, and runs on for as many as it needs.
   text: Paragraphs,
   stand_in: Script = Script {},
+  replaces: Text? = none,
   withdrawn: Bool = false,
 }
 
@@ -113,7 +119,9 @@ pub fn Case.of(take appeal: Appeal) -> Case {
     }
   }
 
-  retired = retired_ids(appeal.documents)
+  retired = retired_ids(appeal.documents, replacements(appeal.documents, ids))
+  check_no_circle(appeal)
+
   var paragraphs = List<List<Piece>>()
   for at, paragraph in appeal.argument {
     paragraphs.push(split_paragraph(paragraph, ids, retired) catch e {
@@ -124,19 +132,66 @@ pub fn Case.of(take appeal: Appeal) -> Case {
   Case { appeal, paragraphs }
 }
 
-// The documents that the case file withdraws. It fails if one of them can't be.
-fn retired_ids(documents: [Document]) -> Set<Text> {
-  var retired = Set<Text>()
-  for document in documents {
-    if not document.withdrawn { continue }
-    if document.essential {
-      fail Invalid { why: "{document.id} is essential, so it can't be withdrawn" }
+// The position of each document's replacement, by the id that it names.
+fn replacements(documents: [Document], ids: Set<Text>) -> Map<Text, Int> {
+  var positions = Map<Text, Int>()
+  for at, document in documents {
+    id = document.replaces else continue
+    if not ids.has(id) {
+      fail Invalid { why: "{document.id} replaces {id}, but no document has that id" }
     }
 
-    _ = retired.add(document.id)
+    if positions.get(id) is some(other) {
+      fail Invalid { why: "{documents[other].id} and {document.id} both replace {id}" }
+    }
+
+    positions[id] = at
+  }
+
+  positions
+}
+
+// The documents that the case file replaces or withdraws. It fails if one of them can't be.
+fn retired_ids(documents: [Document], replacement_at: Map<Text, Int>) -> Set<Text> {
+  var retired = Set<Text>()
+  for document in documents {
+    id = document.id
+    if document.withdrawn {
+      if document.essential {
+        fail Invalid { why: "{id} is essential, so it can't be withdrawn" }
+      }
+
+      _ = retired.add(id)
+    }
+
+    replacement = documents[replacement_at.get(id) else continue]
+    if document.withdrawn {
+      fail Invalid { why: "{id} can't be both withdrawn and replaced by {replacement.id}" }
+    }
+
+    if document.essential and not replacement.essential {
+      fail Invalid { why: "{id} is essential, so its replacement {replacement.id} has to be too" }
+    }
+
+    _ = retired.add(id)
   }
 
   retired
+}
+
+// No document has two replacements, so a circle can only be entered from one of its own. Each link
+// is dropped once it has been followed.
+fn check_no_circle(appeal: Appeal) {
+  var links = appeal.earlier_versions()
+  for document in appeal.documents {
+    var chain: List<Text> = [document.id]
+    while links.swap_remove(chain[chain.size - 1]) is some(earlier) {
+      chain.push(earlier)
+      if earlier == document.id {
+        fail Invalid { why: "the replacements go in a circle: {chain.join(" replaces ")}" }
+      }
+    }
+  }
 }
 
 fn split_paragraph(paragraph: Str, ids: Set<Text>, retired: Set<Text>) -> List<Piece> {

@@ -63,6 +63,72 @@ test "a withdrawn document can't be essential, or be cited in the ordinary way" 
   expect refusal(source("x", essential(gp))) == "gp is essential, so it can't be withdrawn"
 }
 
+fn replaces(id: Str) -> Text { "\"replaces\":{json.quote(id)}" }
+
+test "a mistake in a replacement names the ids" {
+  (a, b) = (exhibit("a"), exhibit("b", [replaces("a")]))
+  (documents, message) = each(
+    (exhibit("b", [replaces("A 1")]), "b replaces A 1, but no document has that id"),
+    (exhibit("a", [replaces("a")]), "the replacements go in a circle: a replaces a"),
+    (
+      "{exhibit("a", [replaces("b")])},{b}",
+      "the replacements go in a circle: a replaces b replaces a",
+    ),
+    ("{b},{a},{exhibit("c", [replaces("a"), withdrawn])}", "b and c both replace a"),
+    ("{b},{exhibit("a", [withdrawn])}", "a can't be both withdrawn and replaced by b"),
+    ("{essential(a)},{b}", "a is essential, so its replacement b has to be too"),
+  )
+  expect refusal(source("x", documents)) == message
+  expect refusal(source(`{a}`, "{a},{b}")).starts_with("paragraph 1 of the argument cites a, which")
+}
+
+// Documents 0 to 3 are listed, so 4 is an unknown id.
+data Listed { replaces: Number?, withdrawn: Bool, essential: Bool }
+type Number = Int where 0 <= it <= 4
+
+fn is_allowed(listed: [Listed], at: Int) -> Bool {
+  var earlier = listed[at].replaces
+  for _ in listed {
+    number = earlier else break
+    if number == at or number == 4 { return false }
+    earlier = listed[number].replaces
+  }
+
+  match listed.filter(other => other.replaces == at) {
+    [] => not (listed[at].withdrawn and listed[at].essential)
+    [newer] => not listed[at].withdrawn and (newer.essential or not listed[at].essential)
+    else => false
+  }
+}
+
+test "of all the ways to replace and withdraw four documents, just the mistakes are refused" {
+  flags = each(0..256)
+  for links in 0..6.pow(4) {
+    listed = List.filled_by(4, at => Listed {
+      replaces: Number.of(links / 6.pow(at) % 6),
+      withdrawn: ((flags >> at) & 1) == 1,
+      essential: ((flags >> (at + 4)) & 1) == 1,
+    })
+
+    documents = List.filled_by(4, at => Document {
+      id: "d{at}",
+      title: "Title",
+      kind: :form,
+      essential: listed[at].essential,
+      text: ["words"],
+      replaces: listed[at].replaces.map(number => "d{number}"),
+      withdrawn: listed[at].withdrawn,
+    })
+
+    var is_accepted = true
+    _ = Case.of(Appeal { title: "Appeal", argument: ["None."], documents }) catch _ {
+      is_accepted = false
+    }
+
+    expect is_accepted == [0, 1, 2, 3].all(at => is_allowed(listed, at))
+  }
+}
+
 test "a document that is described wrongly is refused" {
   expect refusal(source("x", "{letter},{letter}")) == "two documents have the id gp"
 

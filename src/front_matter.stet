@@ -8,14 +8,15 @@ import ./typeset
 
 // One entry for each section, in the order of their pages.
 pub fn index_pages(case: Case, bundle: Bundle, edition: Int) -> Pages {
-  labels: Map<Text, Text> =
-    Map.of(case.appeal.documents, document => (document.id, document.label()))
-  marks = marking.marks(case.appeal)
+  facts = Facts(case, bundle)
   entries = List.filled_by(bundle.sections.size, at => {
-    (
-      "{references.whole(bundle, at)}",
-      index_entry(bundle, bundle.sections[at].content, labels, marks),
-    )
+    content = bundle.sections[at].content
+    entry = match facts.note_on(content, bundle) {
+      some(note) => "{content.title}. {note.in_words(bundle)}."
+      none => content.title
+    }
+
+    ("{references.whole(bundle, at)}", entry)
   })
 
   pages_for(
@@ -26,32 +27,68 @@ pub fn index_pages(case: Case, bundle: Bundle, edition: Int) -> Pages {
   )
 }
 
-// Sent pages stay in the bundle, so the index says which of them later pages have overtaken, and
-// what an open gap's document is now called. `labels` has each document's name of today, by its id.
-fn index_entry(bundle: Bundle, content: Content, labels: Map<Text, Text>, marks: Marks) -> Text {
-  newest = match content.part {
-    :index(_) => bundle.sections.find_last_where(section => section.content.part is :index(_))
-    :argument(_) => bundle.sections.find_last_where(section => section.content.part is :argument(_))
-    :gap(id) => bundle.position_of(:document(id))
-    :document(_) => none
-  }
+// Sent pages stay in the bundle, so the index says what has become of them. `at` is a section's
+// position.
+type Note = withdrawn | replaced_by(at: Int) | in_place_of(at: Int) | now_called(label: Text)
 
-  if marking.mark_on(content.part, bundle, marks) == :withdrawn {
-    "{content.title}. Withdrawn."
-  } else if newest is some(at) and bundle.sections[at].content.part != content.part {
-    "{content.title}. Replaced by {typeset.unbroken(references.whole(bundle, at).in_words())}."
-  } else if content.part is :gap(id)
-      and labels.get(id) is some(label)
-      and content.title != planning.gap_title(label) {
-    "{content.title}. Now called {label}."
-  } else {
-    content.title
+fn Note.in_words(self, bundle: Bundle) -> Text {
+  match self {
+    :withdrawn => "Withdrawn"
+    :replaced_by(at) => "Replaced by {typeset.unbroken(references.whole(bundle, at).in_words())}"
+    :in_place_of(at) => "In place of {typeset.unbroken(references.whole(bundle, at).in_words())}"
+    :now_called(label) => "Now called {label}"
   }
+}
+
+// What the notes need to know of each document, by its id, so that no row searches the case file.
+data Facts {
+  labels: Map<Text, Text>,
+  marks: Marks,
+  newest_versions: Map<Text, Int>,
+  earlier_versions: Map<Text, Text>,
+}
+
+fn Facts.new(case: Case, bundle: Bundle) -> Facts {
+  Facts {
+    labels: Map.of(case.appeal.documents, document => (document.id, document.label())),
+    marks: marking.marks(case.appeal, bundle),
+    newest_versions: marking.newest_versions(case.appeal, bundle),
+    earlier_versions: case.appeal.earlier_versions(),
+  }
+}
+
+fn Facts.note_on(self, content: Content, bundle: Bundle) -> Note? {
+  mark = marking.mark_on(content.part, bundle, @marks)
+  if mark == :withdrawn { return :withdrawn }
+
+  match content.part {
+    :index(_) => overtaken(content.part, bundle, part => part is :index(_))
+    :argument(_) => overtaken(content.part, bundle, part => part is :argument(_))
+    :document(id) if mark == :replaced =>
+      :replaced_by(@newest_versions.get(id) else panic("a replaced document has a newest version"))
+    :document(id) => {
+      earlier = try @earlier_versions.get(id)
+      :in_place_of(
+        bundle.position_of(:document(earlier)) else panic("only sent pages are replaced")
+      )
+    }
+    :gap(id) => {
+      if bundle.position_of(:document(id)) is some(at) { return :replaced_by(at) }
+      label = try @labels.get(id)
+      if content.title == planning.gap_title(label) { none } else { :now_called(label) }
+    }
+  }
+}
+
+// Points to the last part of its kind, unless this is that one.
+fn overtaken(part: Part, bundle: Bundle, is_same_kind: fn(Part) -> Bool) -> Note? {
+  at = try bundle.sections.find_last_where(section => is_same_kind(section.content.part))
+  if bundle.sections[at].content.part == part { none } else { :replaced_by(at) }
 }
 
 // Every citation has to have a reference in this bundle.
 pub fn argument_pages(case: Case, bundle: Bundle, edition: Int) -> Pages {
-  marks = marking.marks(case.appeal)
+  marks = marking.marks(case.appeal, bundle)
   var lines = title_block(case, "ARGUMENT", edition)
   for at, paragraph in case.paragraphs {
     if at > 0 { lines.push("") }

@@ -1,4 +1,5 @@
 // These tests run the real main on a simulated machine.
+import arrays
 import io
 import server/scenarios {
   CommandResult, check_all_or_nothing, check_concurrent, main_host, read_file, remove_file,
@@ -711,6 +712,99 @@ test "a filled gap's sheet still points to its document when that's withdrawn" w
       .ends_with("1B  Index, edition 3\n\nNo longer relied on\n3A  gp: withdrawn.\n")
     expect sent_text(3, "Index")
       .ends_with(" 3 GAP: gp (form). Replaced by page 3A. 3A gp (form). Withdrawn. ")
+  })
+}
+
+fn replacing(id: Str, source: Str) -> Text {
+  source.replace(`"kind"`, "\"replaces\":\"{id}\",\"kind\"")
+}
+
+test "a document is replaced only when its replacement's pages arrive" with scenarios {
+  (a, z) = (document("a", "one two"), document("z", "one"))
+  paragraph = `See {old a:2}.`
+  with_case("", () => {
+    _ = sent_report(paragraph, [a, z])
+    missing = replacing("a", document("b", "one", stand_in: rejects))
+    expect sent_report(paragraph, [a, z, missing, document("late", "one")]).ends_with("""
+      1A  Index, edition 2
+      4A  GAP: b (form)
+      5A  late (form)
+
+      Gaps
+      4A  b: the converter rejected it.
+
+      """)
+    expect sent_text(2, "Index").contains(" 3-4 a (form) 4A GAP: b (form) 5 ")
+
+    arrived = [missing.replace(rejects, ""), a, z, document("late", "one")]
+    expect sent_report(paragraph, arrived).ends_with("\n3-4  a: replaced by page 4B.\n")
+    expect sent_text(3, "Argument").contains("See page 4 [replaced].")
+    expect sent_text(3, "Index").contains(
+      " 3-4 a (form). Replaced by page 4B. 4A GAP: b (form). Replaced by page 4B."
+        + " 4B b (form). In place of pages 3-4. 5 "
+    )
+  })
+}
+
+test "sent documents that gain replaces stay put, and withdrawing the newest revives none"
+    with scenarios {
+  [a, b, c] = arrays.map(["a", "b", "c"], id => document(id, "one"))
+  with_case("", () => {
+    _ = sent_report("None.", [c, a, b])
+    expect sent_report("None.", [replacing("a", b), a, replacing("b", c)]).ends_with("""
+      1A  Index, edition 2
+
+      No longer relied on
+      4  a: replaced by page 3.
+      5  b: replaced by page 3.
+
+      """)
+    replaced = "4 a (form). Replaced by page 3. 5 b (form). Replaced by page 3. "
+    expect sent_text(2, "Index").ends_with(" 3 c (form). In place of page 5. {replaced}")
+
+    expect sent_report("None.", [replacing("a", b), a, withdrawn(replacing("b", c))])
+      .ends_with("No longer relied on\n3  c: withdrawn.\n")
+    expect sent_text(3, "Index").ends_with(" 3 c (form). Withdrawn. {replaced}")
+  })
+}
+
+test "a replacement needs sent pages, and that reason comes last" with scenarios {
+  gap = document("a", "one", stand_in: rejects)
+  with_case("", () => {
+    if each(true, false) { _ = sent_report("None.", [gap]) }
+    documents = [
+      replacing("a", document("b", "one")),
+      each(gap, document("a", "one")),
+      document("c", "one", true, rejects),
+    ]
+    expect reasons(`{old a} {b:2}`, documents)
+      == "- c is essential, but the converter rejected it. "
+        + "- Paragraph 1 cites page 2 of b, which has 1 page. "
+        + "- a hasn't been sent, so it can't be replaced."
+  })
+}
+
+test "an essential document's missing replacement stops the bundle" with scenarios {
+  a = document("a", "one", essential: true)
+  with_case("", () => {
+    _ = sent_report("None.", [a])
+    expect reasons("None.", [a, replacing("a", document("b", "one", true, rejects))])
+      == "- b is essential, but the converter rejected it."
+  })
+}
+
+test "a replacement can change while it's a gap, and is final once its pages are sent"
+    with scenarios {
+  [a, b, z] = arrays.map(["a", "b", "z"], id => document(id, "one"))
+  with_case("", () => {
+    _ = sent_report("None.", [a, z])
+    _ = sent_report("None.", [a, z, replacing("z", document("b", "one", stand_in: rejects))])
+    expect sent_report("None.", [a, z, replacing("a", b)])
+      .ends_with("\n3  a: replaced by page 3A.\n")
+    expect sent_text(3, "Index").ends_with(" 4 z (form) 4A GAP: b (form). Replaced by page 3A. ")
+
+    expect reasons("None.", [a, z, each(b, replacing("z", b))]) == has_changed("b")
+    expect reasons("None.", [a, z]) == "- b has been sent, so it has to stay in the case file."
   })
 }
 

@@ -2,15 +2,23 @@
 import ./appeal { Appeal }
 import ./numbering { Bundle, Part }
 
-pub type Mark = | withdrawn
+pub type Mark = replaced | withdrawn
 
 // By the document's id. One that still stands has no entry.
 pub type Marks = Map<Text, Mark>
 
-pub fn marks(appeal: Appeal) -> Marks {
+pub fn marks(appeal: Appeal, bundle: Bundle) -> Marks {
+  marks_given(appeal, part => bundle.has(part))
+}
+
+// The marks of a bundle that needn't have been laid out yet. `has` says which parts are in it.
+pub fn marks_given(appeal: Appeal, has: fn(Part) -> Bool) -> Marks {
   var found = Marks()
   for document in appeal.documents {
     if document.withdrawn { found[document.id] = :withdrawn }
+    if document.replaces is some(id) and has(:document(document.id)) {
+      _ = found.get_or_insert(id, :replaced)
+    }
   }
 
   found
@@ -23,4 +31,22 @@ pub fn mark_on(part: Part, bundle: Bundle, by_id: Marks) -> Mark? {
     :gap(id) => if by_id.has(id) and not bundle.has(:document(id)) { by_id.get(id) } else { none }
     :index(_) | :argument(_) => none
   }
+}
+
+// The position of each replaced document's newest version, by the replaced one's id.
+pub fn newest_versions(appeal: Appeal, bundle: Bundle) -> Map<Text, Int> {
+  by_id = marks(appeal, bundle)
+  var links = appeal.earlier_versions(), newest = Map<Text, Int>()
+  for at, section in bundle.sections {
+    :document(id) = section.content.part else continue
+    if by_id.get(id) == :replaced { continue }
+
+    var version = id
+    while links.swap_remove(version) is some(earlier) {
+      newest[earlier] = at
+      version = earlier
+    }
+  }
+
+  newest
 }

@@ -116,8 +116,10 @@ pub fn Plan.new(case: Case, sent: Edition?, outcomes: Map<Text, Outcome>) -> Pla
   last = sent
     else return Plan { case, edition: 1, sent: Bundle.new(), has_argument: true, exhibits }
 
-  was = marking.marks(last.appeal)
-  now = marking.marks(case.appeal)
+  was = marking.marks(last.appeal, last.bundle)
+  now = marking.marks_given(case.appeal, part => {
+    last.bundle.has(part) or exhibits.any(exhibit => exhibit.content.part == part)
+  })
 
   // The argument is issued again if it was reworded, or cites what this edition adds or marks.
   has_argument = case.appeal.argument != last.appeal.argument
@@ -163,7 +165,8 @@ pub spec fn provides(
   }
 }
 
-// A document goes behind its own gap sheet, or else behind the one before it in the case file.
+// A replacement goes behind the document that it replaces. Any other goes behind its own gap sheet,
+// or else behind the one before it in the case file, not counting replacements.
 fn new_exhibits(case: Case, sent: Edition?, outcomes: Map<Text, Outcome>) -> List<Exhibit> {
   spec bundle = sent?.bundle else Bundle.new()
   claim every document in case.appeal.documents {
@@ -181,22 +184,29 @@ fn new_exhibits(case: Case, sent: Edition?, outcomes: Map<Text, Outcome>) -> Lis
       }
     }
 
-    if was_sent(:document(document.id), sent) {
-      previous = :document(document.id)
-      continue
+    // This is the document's own last part once it has one, and until then the part before it.
+    var latest = [Part.document(document.id), :gap(document.id)].first_where(
+      part => was_sent(part, sent)
+    ) else previous
+    if is_awaited(document, sent) {
+      content = content_of(document, outcome_of(document, outcomes))
+      if not was_sent(content.part, sent) {
+        exhibits.push(Exhibit { content, follows: replaced_part(document, sent) else latest })
+        latest = content.part
+      }
     }
 
-    if was_sent(:gap(document.id), sent) { previous = :gap(document.id) }
-    if not is_awaited(document, sent) { continue }
-
-    content = content_of(document, outcome_of(document, outcomes))
-    if not was_sent(content.part, sent) {
-      exhibits.push(Exhibit { content, follows: previous })
-      previous = content.part
-    }
+    if document.replaces is none { previous = latest }
   }
 
   exhibits
+}
+
+// The sent pages that a document replaces. A replacement that has none makes the bundle not ready,
+// but is still laid out, so that its citations can be checked.
+fn replaced_part(document: Document, sent: Edition?) -> Part? {
+  part = Part.document(try document.replaces)
+  if was_sent(part, sent) { part } else { none }
 }
 
 // A document's pages, or else the sheet that marks its gap.

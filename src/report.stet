@@ -39,13 +39,22 @@ pub fn filing_list(
 }
 
 fn newly_marked(sent: Edition, next: Edition) -> List<Text> {
-  was = marking.marks(sent.appeal)
-  now = marking.marks(next.appeal)
+  was = marking.marks(sent.appeal, sent.bundle)
+  now = marking.marks(next.appeal, next.bundle)
+  newest = marking.newest_versions(next.appeal, next.bundle)
   var rows = List<(Text, Text)>()
   for at, section in next.bundle.sections {
     mark = marking.mark_on(section.content.part, next.bundle, now) else continue
     if section.content.part is :document(id) | :gap(id) and not was.has(id) {
-      rows.push(("{references.whole(next.bundle, at)}", "{id}: {mark.name}."))
+      fate: Text = match mark {
+        :withdrawn => "withdrawn"
+        :replaced => {
+          version = newest.get(id) else panic("a replaced document has a newest version")
+          "replaced by {typeset.unbroken(references.whole(next.bundle, version).in_words())}"
+        }
+      }
+
+      rows.push(("{references.whole(next.bundle, at)}", "{id}: {fate}."))
     }
   }
 
@@ -67,7 +76,7 @@ fn join(case: Case, summary: Str, details: [Text]) -> Text {
 }
 
 fn open_gaps(case: Case, bundle: Bundle, outcomes: Map<Text, Outcome>) -> List<(Text, Text)> {
-  marks = marking.marks(case.appeal)
+  marks = marking.marks(case.appeal, bundle)
   var gaps = List<(Text, Text)>()
   for at, section in bundle.sections {
     if section.content.part is :gap(id) and not marks.has(id) and not bundle.has(:document(id)) {
@@ -121,6 +130,7 @@ fn in_words(problem: Problem) -> Text {
     :changed_after_sending(id) =>
       "{id} has changed since it was sent. Put it back, and add the new version under another id."
     :removed_after_sending(id) => "{id} has been sent, so it has to stay in the case file."
+    :replaced_before_sending(id) => "{id} hasn't been sent, so it can't be replaced."
     :withdrawn_before_sending(id) => "{id} hasn't been sent, so it can't be withdrawn."
     :no_such_page(paragraph, id, cited, size) => "Paragraph {paragraph} cites page {cited} of {id}, which has {size.with_noun("page", "pages")}."
   }

@@ -22,6 +22,7 @@ pub type Problem =
   | no_such_page(paragraph: Int, id: Text, cited: Int, size: Int)
   | changed_after_sending(id: Text)
   | removed_after_sending(id: Text)
+  | replaced_before_sending(id: Text)
   | withdrawn_before_sending(id: Text)
 
 // `sent` is the last edition that was sent, and `outcomes` has an entry for each awaited document.
@@ -143,8 +144,9 @@ fn altered_documents(case: Case, sent: Edition) -> List<Problem> {
     now = case.appeal.documents.first_where(document => document.id == was.id)
       else return Problem.removed_after_sending(was.id)
 
-    is_changed =
-      (has_pages and not prints_the_same(was, now)) or (was.withdrawn and not now.withdrawn)
+    is_changed = (has_pages and not prints_the_same(was, now))
+      or (has_pages and was.replaces is not none and now.replaces != was.replaces)
+      or (was.withdrawn and not now.withdrawn)
     if is_changed { Problem.changed_after_sending(was.id) } else { none }
   })
 }
@@ -154,6 +156,10 @@ fn prints_the_same(a: Document, b: Document) -> Bool { a.label() == b.label() an
 fn premature_changes(case: Case, sent: Edition?) -> List<Problem> {
   var problems = List<Problem>()
   for document in case.appeal.documents {
+    if document.replaces is some(id) and not was_sent(:document(id), sent) {
+      problems.push(:replaced_before_sending(id))
+    }
+
     if document.withdrawn
         and not was_sent(:document(document.id), sent)
         and not was_sent(:gap(document.id), sent) {
