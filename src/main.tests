@@ -808,6 +808,135 @@ test "a replacement can change while it's a gap, and is final once its pages are
   })
 }
 
+// A document whose pages say "Diary, page 1." and so on.
+fn titled(
+  id: Str,
+  title: Str,
+  kind: Str,
+  pages: Size,
+  essential: Bool = false,
+  stand_in: Str = "",
+) -> Text {
+  text = List.filled_by(pages, at => "\"{title}, page {at + 1}.\"").join(",")
+  "\{\"id\":\"{id}\",\"title\":\"{title}\",\"kind\":\"{kind}\",\"essential\":{essential},"
+    + "\"text\":[{text}],\"stand_in\":\{{stand_in}}}"
+}
+
+test "a statement is corrected twice, and a gap is closed for good" with scenarios {
+  decision = titled("decision", "Decision", "letter", 2, essential: true)
+  statement = titled("statement", "Statement", "statement", 3)
+  diary = titled("diary", "Diary", "statement", 2)
+  gp = titled("gp", "GP letter", "letter", 2, stand_in: rejects)
+  corrected = replacing("statement", titled("corrected", "Corrected statement", "statement", 2))
+  signed =
+    replacing("corrected", titled("signed", "Signed statement", "statement", 1, stand_in: rejects))
+  nurse = titled("nurse", "Nurse letter", "letter", 1)
+  rota = withdrawn(titled("rota", "Care rota", "form", 1))
+  first = `See {decision:2} and {statement:3}.`
+
+  // Each of these is two paragraphs.
+  second = `See {decision:2} and {corrected:2}.","The month at {old statement:2} was wrong.`
+  third = `See {decision:2} and {signed}.",`
+    + `"The month at {old statement:2} was corrected at {old corrected:2}.`
+
+  with_case("", () => {
+    expect sent_report(first, [decision, statement, diary, gp]) == """
+      READY: 10 pages, 1 gap. The numbers settled in 2 rounds.
+
+      Filing list for edition 1
+      1    Index
+      2    Argument
+      3-4  Decision (letter)
+      5-7  Statement (statement)
+      8-9  Diary (statement)
+      10   GAP: GP letter (letter)
+
+      Gaps
+      10  gp: the converter rejected it.
+
+      """
+
+    list = report_on("--deadline 8s", first, [decision, statement, withdrawn(diary), gp])
+    expect list == """
+      READY: 1 page to insert, 1 gap. The numbers settled in 2 rounds.
+
+      Filing list for edition 2
+      1A  Index, edition 2
+
+      No longer relied on
+      8-9  diary: withdrawn.
+
+      Gaps
+      10  gp: the converter rejected it.
+
+      """
+
+    write_file("case/case.json", case_file(first, [decision, statement, diary, gp, corrected]))
+    expect_trouble(
+      "case.json: paragraph 1 of the argument cites statement, which the case file replaces or "
+        + `withdraws. To mention it anyway, write {old statement:3}`
+    )
+    expect read_file("case/draft/filing-list.txt") == "Appeal\n{list}"
+
+    documents = [decision, statement, diary, withdrawn(gp.replace(rejects, "")), corrected, nurse]
+    expect sent_report(second, documents) == """
+      READY: 5 pages to insert, 0 gaps. The numbers settled in 2 rounds.
+
+      Filing list for edition 2
+      1A     Index, edition 2
+      2A     Argument, edition 2
+      7A-7B  Corrected statement (statement)
+      10A    Nurse letter (letter)
+
+      No longer relied on
+      5-7  statement: replaced by pages 7A-7B.
+      10   gp: withdrawn.
+
+      """
+    expect sent_text(2, "Argument")
+      .ends_with(" 1. See page 4 and page 7B. 2. The month at page 6 [replaced] was wrong. ")
+    expect text_of("case/sent-2/bundle.txt").contains("""
+      5-7    Statement (statement). Replaced by pages 7A-7B.
+      7A-7B  Corrected statement (statement). In place of pages 5-7.
+      8-9    Diary (statement)
+      10     GAP: GP letter (letter). Withdrawn.
+      """)
+
+    expect report_on("--deadline 8s", third, documents + [signed]) == """
+      READY: 3 pages to insert, 1 gap. The numbers settled in 2 rounds.
+
+      Filing list for edition 3
+      1B  Index, edition 3
+      2B  Argument, edition 3
+      7C  GAP: Signed statement (statement)
+
+      Gaps
+      7C  signed: the converter rejected it. It's cited in paragraph 1.
+
+      """
+
+    undone = [decision, statement, diary, gp, corrected, nurse, rota]
+    expect report_on("--deadline 8s", second, undone, exit_code: 1) == """
+      NOT READY: there is no bundle to file.
+
+      - gp has changed since it was sent. Put it back, and add the new version
+        under another id.
+      - rota hasn't been sent, so it can't be withdrawn.
+
+      """
+  })
+}
+
+test "a mark stays on the line of its page number" with scenarios {
+  diary = document("diary", "one two")
+  filler = "x".repeat(each(45..70))
+  with_case("", () => {
+    _ = sent_report("None.", [diary])
+    _ = sent_report("{filler} \{old diary}", [withdrawn(diary)])
+    expect text_of("case/sent-2/bundle.txt").contains(" pages 3-4 [withdrawn]\n")
+  })
+}
+
 test "a draft that's out of date, or has been tampered with, isn't sent" with scenarios {
   with_case(usual_case(hangs), () => {
     build_and_send()
