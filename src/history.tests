@@ -1,7 +1,7 @@
 // Random histories of an appeal, checked against a model that shares no code with the program.
 import random { Rng }
 import server/scenarios { read_file, run_command, write_file }
-import ./reader { Sheet }
+import ./reader { Retirements, Row, Sheet }
 
 // A document. Each of its lines says where it belongs, as "d3v2i1l4" does: that's line 4 of item 1
 // in version 2 of document 3.
@@ -12,6 +12,9 @@ data Paper {
   essential: Bool,
   converts: Bool,
   citation: Citation,
+  is_cited_as_old: Bool = false,
+  replaces: Text? = none,
+  withdrawn: Bool = false,
 }
 
 type Citation = uncited | whole | range(from: Int, to: Int)
@@ -34,6 +37,8 @@ fn Paper.json(self) -> Text {
   text = @items().map(lines => "\"{lines.join(`\n`)}\"").join(",")
   ending = if @converts { "converts" } else if @version % 2 == 0 { "hangs" } else { "rejects" }
   "\{\"id\":\"{@id}\",\"title\":\"{@title()}\",\"kind\":\"form\",\"essential\":{@essential},"
+    + (@replaces.map(id => "\"replaces\":\"{id}\",") else "")
+    + (if @withdrawn { `"withdrawn":true,` } else { "" })
     + "\"text\":[{text}],\"stand_in\":\{\"ending\":\"{ending}\"}}"
 }
 
@@ -43,11 +48,12 @@ data CaseFile { papers: List<Paper> = [], height: Int = 4, wording: Int = 1, nex
 fn CaseFile.argument(self) -> Text {
   var words = "Wording {@wording}."
   for paper in @papers.sorted_by(paper => paper.id) {
+    cited = "{if paper.is_cited_as_old { "old " } else { "" }}{paper.id}"
     match paper.citation {
       :uncited => {}
-      :whole => words += " {paper.id} is at \{{paper.id}};"
-      :range(from, to) if from == to => words += " {paper.id} is at \{{paper.id}:{from}};"
-      :range(from, to) => words += " {paper.id} is at \{{paper.id}:{from}-{to}};"
+      :whole => words += " {paper.id} is at \{{cited}};"
+      :range(from, to) if from == to => words += " {paper.id} is at \{{cited}:{from}};"
+      :range(from, to) => words += " {paper.id} is at \{{cited}:{from}-{to}};"
     }
   }
 
@@ -124,27 +130,135 @@ fn CaseFile.change(edit self, edit rng: Rng) {
   }
 }
 
+// Replaces or withdraws a document, or tries to take that back. Some of these edits are mistakes.
+fn CaseFile.retire(edit self, edit rng: Rng) {
+  if @papers.is_empty() { return }
+
+  at = rng.below(@papers.size)
+  target = copy @papers[at]
+  @papers[at].is_cited_as_old = rng.below(10) > 0
+  match rng.below(8) {
+    0..=2 => {
+      @add_paper(edit rng)
+      for edit paper in @papers {
+        if paper.id != "d{@next_id - 1}" { continue }
+        paper.replaces = target.id
+        if target.essential { paper.essential = rng.below(4) > 0 }
+      }
+    }
+    3 | 4 => @papers[rng.below(@papers.size)].replaces = target.id
+    5 | 6 => @papers[at].withdrawn = true
+    else => @papers[at] = Paper { ..target, replaces: none, withdrawn: false }
+  }
+}
+
+fn CaseFile.find(self, id: Str) -> Paper? { @papers.first_where(paper => paper.id == id) }
+
+fn CaseFile.has_mistake_in(self, paper: Paper) -> Bool {
+  var earlier = paper.replaces
+  for _ in @papers {
+    id = earlier else break
+    if id == paper.id { return true }
+    earlier = (@find(id) else return true).replaces
+  }
+
+  is_cited_plainly = paper.citation is not :uncited and not paper.is_cited_as_old
+  match @papers.filter(other => other.replaces == paper.id) {
+    [] => paper.withdrawn and (paper.essential or is_cited_plainly)
+    [newer] => paper.withdrawn or is_cited_plainly or (paper.essential and not newer.essential)
+    else => true
+  }
+}
+
+fn Paper.own_sheets(self, sheets: [Sheet]) -> List<Sheet> {
+  reader.titled(sheets, "{@title()} (form)")
+}
+
+// Its own sheets, or else its gap sheet, or else none.
+fn Paper.sheets_among(self, sheets: [Sheet]) -> List<Sheet> {
+  own = @own_sheets(sheets)
+  if own.is_empty() { reader.titled(sheets, "GAP: {@title()} (form)") } else { own }
+}
+
 // What an edition should hold: the words on each page of each document that isn't missing.
-data Model { case: CaseFile, pages: Map<Text, List<Text>> }
+// `held_back` has the withdrawn gaps whose conversions are still kept.
+data Model { case: CaseFile, pages: Map<Text, List<Text>>, held_back: Set<Text> }
 
 fn Model.paper(self, id: Str) -> Paper? {
-  if @pages.has(id) { @case.papers.first_where(paper => paper.id == id) } else { none }
+  if @pages.has(id) or @held_back.has(id) { @case.find(id) } else { none }
 }
 
 // `previous` is the last build's, whatever its verdict was.
-fn Model.new(case: CaseFile, sent: Model?, previous: Model?) -> Model {
+fn Model.new(case: CaseFile, sent: Model?, sent_sheets: [Sheet], previous: Model?) -> Model {
+  var held_back = Set<Text>()
   var pages = if sent is some(last) { copy last.pages } else { Map<Text, List<Text>>() }
   for paper in case.papers {
     is_kept = previous is some(last)
       and last.case.height == case.height
       and last.paper(paper.id)?.version == paper.version
       and last.paper(paper.id)?.item_lengths == paper.item_lengths
-    if not pages.has(paper.id) and (paper.converts or is_kept) {
+    if pages.has(paper.id) { continue }
+
+    is_withdrawn = paper.withdrawn or (sent is some(last) and last.mark(paper.id) == "withdrawn")
+    if is_withdrawn and not paper.sheets_among(sent_sheets).is_empty() {
+      if is_kept { _ = held_back.add(paper.id) }
+    } else if paper.converts or is_kept {
       pages[paper.id] = paper.pages(case.height)
     }
   }
 
-  Model { case, pages }
+  Model { case, pages, held_back }
+}
+
+// The newest version of a document that has been replaced.
+fn Model.newest(self, id: Str) -> Paper? {
+  newer = try @case.papers.first_where(paper => paper.replaces == id and @pages.has(paper.id))
+  @newest(newer.id) else newer
+}
+
+fn Model.mark(self, id: Str) -> Text? {
+  if @case.find(id)?.withdrawn == true { return "withdrawn" }
+  if @newest(id) is none { none } else { "replaced" }
+}
+
+fn Model.may_retire(self, sent: Model?, sent_sheets: [Sheet]) -> Bool {
+  for paper in @case.papers {
+    if paper.withdrawn and paper.sheets_among(sent_sheets).is_empty() { return false }
+    if paper.replaces is some(id) and not (sent is some(last) and last.pages.has(id)) {
+      return false
+    }
+  }
+
+  last = sent else return true
+  last.case.papers.all(was => {
+    now = @case.find(was.id)
+    (not was.withdrawn or now?.withdrawn == true)
+      and (was.replaces is none or not last.pages.has(was.id) or now?.replaces == was.replaces)
+  })
+}
+
+fn Model.retirements(self, sent: Model?, sheets: [Sheet]) -> Retirements {
+  var expected = Retirements {}
+  for paper in @case.papers.sorted_by(paper => paper.sheets_among(sheets)[0].order()) {
+    found = paper.sheets_among(sheets)
+    note: Text = if paper.withdrawn {
+      "Withdrawn."
+    } else if @newest(paper.id) is some(newest) {
+      "Replaced by {reader.in_words(newest.own_sheets(sheets))}."
+    } else if paper.replaces is some(id) and @pages.has(paper.id) and @paper(id) is some(earlier) {
+      "In place of {reader.in_words(earlier.own_sheets(sheets))}."
+    } else {
+      continue
+    }
+
+    expected.notes[found[0].title] = note
+    if @mark(paper.id) != sent?.mark(paper.id) {
+      text = "{paper.id}: {note[..1].lower_ascii()}{note[1..]}"
+      expected.listed.push(Row { numbers: reader.span(found), text })
+    }
+  }
+
+  expected
 }
 
 fn Model.is_ready(self, sent: Model?) -> Bool {
@@ -162,6 +276,7 @@ fn Model.is_ready(self, sent: Model?) -> Bool {
 fn Model.adds_to(self, sent: Model, sheets: [Sheet]) -> Bool {
   @case.argument() != sent.case.argument()
     or @pages != sent.pages
+    or @case.papers.any(paper => @mark(paper.id) != sent.mark(paper.id))
     or @case.papers.any(paper => not sheets.any(sheet => sheet.title.contains(paper.title())))
 }
 
@@ -169,7 +284,7 @@ fn Model.expect_documents_and_citations(self, sheets: [Sheet]) {
   argument = reader.latest(sheets, "Argument")
   expect argument.contains(" Wording {@case.wording}. ")
   for paper in @case.papers {
-    own = reader.titled(sheets, "{paper.title()} (form)")
+    own = paper.own_sheets(sheets)
     gap = reader.titled(sheets, "GAP: {paper.title()} (form)")
     expect own.map(sheet => sheet.body) == (@pages.get(paper.id) else [])
     expect if own.is_empty() { gap.size == 1 } else { gap.size <= 1 }
@@ -177,11 +292,14 @@ fn Model.expect_documents_and_citations(self, sheets: [Sheet]) {
     rest = argument.cut_text(" {paper.id} is at ").1
     expect (rest is none) == (paper.citation is :uncited)
     reference = (rest else continue).cut(';').0
-    if own.is_empty() {
+    if own.is_empty() and paper.withdrawn {
+      expect reference == "page {gap[0].number} [withdrawn]"
+    } else if own.is_empty() {
       expect reference == "[missing: see the gap at page {gap[0].number}]"
     } else {
       cited = if paper.citation is :range(from, to) { own[from - 1..to] } else { own[..] }
-      expect reference == "{if cited.size == 1 { "page" } else { "pages" }} {reader.span(cited)}"
+      expect reference
+        == reader.in_words(cited) + (@mark(paper.id).map(mark => " [{mark}]") else "")
     }
   }
 
@@ -196,24 +314,54 @@ fn CaseFile.expect_order(self, sheets: [Sheet]) {
   expect starts.is_sorted()
 }
 
-// Edits case/case.json, builds and perhaps sends, ten times over.
-pub fn follow(seed: Int) {
+// A late sheet's number is that of the sheet which it goes behind, with a suffix.
+fn CaseFile.expect_late_places(self, sheets: [Sheet], sent: [Sheet]) {
+  var previous = reader.titled(sheets, "Argument")
+  for paper in @papers {
+    found = paper.sheets_among(sheets)
+    behind = if paper.replaces is some(id) and @find(id) is some(earlier) {
+      earlier.own_sheets(sent)
+    } else if not paper.sheets_among(sent).is_empty() {
+      paper.sheets_among(sent)
+    } else {
+      copy previous
+    }
+
+    expect sent.has(found[0]) or found[0].order().0 == behind[behind.size - 1].order().0
+    if paper.replaces is none { previous = found }
+  }
+}
+
+// Edits case/case.json, builds and perhaps sends, ten times over. A history that replaces and
+// withdraws documents is twice as long, since more of its edits are refused.
+pub fn follow(seed: Int, retires_documents: Bool = false) {
   var rng = random.new(seed), last_ready = CaseFile {}
   var sent: Model? = none, previous: Model? = none, sent_sheets = List<Sheet>()
-  for _ in 0..10 {
+  for _ in 0..if retires_documents { 20 } else { 10 } {
     // Edits that stopped the last build are undone, or most histories would get no further.
     var case = copy last_ready
     while case.next_id <= 3 { case.add_paper(edit rng) }
     for _ in 0..=rng.below(3) { case.change(edit rng) }
+    if retires_documents and sent is not none {
+      // Half the time these are the only edits.
+      if rng.below(2) == 0 { case = copy last_ready }
+      for _ in 0..=rng.below(2) { case.retire(edit rng) }
+    }
 
-    model = Model(case, sent, previous)
-    is_ready = model.is_ready(sent)
+    write_file("case/case.json", case.json())
+    drafted = read_file("case/draft/bundle.txt")
+    result = run_command("build case --deadline 10s")
+    printed = read_file("case/draft/bundle.txt")
+    if case.papers.any(paper => case.has_mistake_in(paper)) {
+      expect result.exit_code == 2 and printed == drafted
+      continue
+    }
+
+    model = Model(case, sent, sent_sheets, previous)
+    is_ready = model.is_ready(sent) and model.may_retire(sent, sent_sheets)
     has_draft = is_ready and not (sent is some(last) and not model.adds_to(last, sent_sheets))
     previous = model
 
-    write_file("case/case.json", case.json())
-    result = run_command("build case --deadline 10s")
-    printed = read_file("case/draft/bundle.txt")
     expect result.exit_code == if is_ready { 0 } else { 1 }
     expect (printed is not none) == has_draft
 
@@ -221,10 +369,16 @@ pub fn follow(seed: Int) {
     sheets = if printed is some(text) { reader.sheets(text) } else { copy sent_sheets }
     if is_ready {
       reader.expect_numbering(sheets, sent_sheets)
-      reader.expect_indexes(sheets)
-      reader.expect_filing_list(result.stdout, sheets, sent_sheets)
+      retirements = model.retirements(sent, sheets)
+      reader.expect_indexes(sheets, retirements)
+      reader.expect_filing_list(result.stdout, sheets, sent_sheets, retirements)
       model.expect_documents_and_citations(sheets)
-      if sent is none { case.expect_order(sheets) }
+      if sent is none {
+        case.expect_order(sheets)
+      } else {
+        case.expect_late_places(sheets, sent_sheets)
+      }
+
       last_ready = case
     }
 

@@ -1460,3 +1460,8 @@ test "however the case file is edited, each verdict and bundle is the model's" w
 test "the same holds for new seeds, of which `--for` tries more" (seed: u32) with scenarios {
   with_case("", () => history.follow(seed))
 }
+
+test "the same holds when documents are also replaced and withdrawn" with scenarios {
+  seed = each(0..300)
+  with_case("", () => history.follow(seed, retires_documents: true))
+}

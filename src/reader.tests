@@ -29,6 +29,10 @@ pub fn span(found: [Sheet]) -> Text {
   if found.size == 1 { found[0].number } else { "{found[0].number}-{found[found.size - 1].number}" }
 }
 
+pub fn in_words(found: [Sheet]) -> Text {
+  "{if found.size == 1 { "page" } else { "pages" }} {span(found)}"
+}
+
 // The text of the last index or argument, without its line and page breaks.
 pub fn latest(all: [Sheet], name: Str) -> Text {
   last = all.last_where(sheet => sheet.title.starts_with(name)) else panic("there is one")
@@ -58,7 +62,7 @@ pub fn turn_to(all: [Sheet], numbers: Str) -> List<Sheet> {
 pub fn titled(all: [Sheet], title: Str) -> List<Sheet> { all.filter(sheet => sheet.title == title) }
 
 // A line of an index or a filing list, with any lines that it runs on to.
-data Row { numbers: Text, text: Text }
+pub data Row { numbers: Text, text: Text }
 
 fn rows(lines: [Text]) -> List<Row> {
   var found = List<Row>()
@@ -92,24 +96,31 @@ fn replacement(all: [Sheet], title: Str) -> List<Sheet> {
   if newest.title == title { [] } else { titled(all, newest.title) }
 }
 
+// What should be said of replacements and withdrawals.
+pub data Retirements {
+  notes: Map<Text, Text> = Map(),  // in the newest index, by the row's title
+  listed: List<Row> = [],          // under "No longer relied on"
+}
+
 // Follows each row of each index. The newest lists every sheet, and says which have been replaced.
-pub fn expect_indexes(all: [Sheet]) {
+pub fn expect_indexes(all: [Sheet], retirements: Retirements = Retirements {}) {
   titles = Set.of(all.map(sheet => sheet.title).filter(title => title.starts_with("Index")))
   expect not titles.is_empty()
   for index in titles {
     is_newest = replacement(all, index).is_empty()
     var listed = List<Sheet>()
     for row in rows(titled(all, index).flat_map(sheet => copy lines_of(sheet.whole)[2..])) {
-      (title, pointer) = row.text.cut_text(". Replaced by ")
+      (title, note) = row.text.cut_text(". ")
       found = turn_to(all, row.numbers)
       expect not found.is_empty() and found == titled(all, title)
       listed += found
       if not is_newest { continue }
 
       newer = replacement(all, title)
-      expect (pointer is none) == newer.is_empty()
-      if pointer is some(words) {
-        expect turn_to(all, (words.cut(' ').1 else "").trim_suffix(".")) == newer
+      if newer.is_empty() {
+        expect note == retirements.notes.get(title)
+      } else {
+        expect note == "Replaced by {in_words(newer)}." and turn_to(all, span(newer)) == newer
       }
     }
 
@@ -118,8 +129,16 @@ pub fn expect_indexes(all: [Sheet]) {
 }
 
 // A clerk who follows the list files just the new sheets, and is told of each gap that's open.
-pub fn expect_filing_list(list: Str, all: [Sheet], sent: [Sheet]) {
-  (to_file, gap_list) = list.cut_text("\nGaps\n")
+pub fn expect_filing_list(
+  list: Str,
+  all: [Sheet],
+  sent: [Sheet],
+  retirements: Retirements = Retirements {},
+) {
+  (changes, gap_list) = list.cut_text("\nGaps\n")
+  (to_file, retired) = changes.cut_text("\nNo longer relied on\n")
+  expect rows(lines_of(retired else "")) == retirements.listed
+
   var filed = List<Sheet>()
   for row in rows(lines_of(to_file.cut_text("\n\n").1 else "")) {
     found = turn_to(all, row.numbers)
@@ -130,7 +149,9 @@ pub fn expect_filing_list(list: Str, all: [Sheet], sent: [Sheet]) {
   expect filed == all.filter(sheet => not sent.has(sheet))
 
   gaps = all.filter(
-    sheet => sheet.title.starts_with("GAP: ") and replacement(all, sheet.title).is_empty()
+    sheet => sheet.title.starts_with("GAP: ")
+      and replacement(all, sheet.title).is_empty()
+      and not retirements.notes.has(sheet.title)
   )
   marks = rows(lines_of(gap_list else ""))
   expect marks.map(row => row.numbers) == gaps.map(sheet => sheet.number)
