@@ -87,6 +87,18 @@ pub type Case { pub readonly appeal: Appeal, pub readonly paragraphs: List<List<
     every earlier in 0..later { @appeal.documents[earlier].id != document.id }
   }
 
+  claim keeps_essentials(@appeal.documents)
+
+// So every later version of an essential document is essential too, and none is withdrawn.
+spec fn keeps_essentials(documents: [Document]) -> Bool {
+  every document in documents {
+    if document.essential {
+      not document.withdrawn
+        and every newer in documents { newer.essential or newer.replaces != document.id }
+    }
+  }
+}
+
 pub spec fn Case.cites(self, id: Str) -> Bool {
   any paragraph in @paragraphs {
     any piece in paragraph { piece is :citation(citation) and citation.id == id }
@@ -119,7 +131,7 @@ pub fn Case.of(take appeal: Appeal) -> Case {
     }
   }
 
-  retired = retired_ids(appeal.documents, replacements(appeal.documents, ids))
+  retired = retired_ids(appeal.documents, ids)
   check_no_circle(appeal)
 
   var paragraphs = List<List<Piece>>()
@@ -134,6 +146,12 @@ pub fn Case.of(take appeal: Appeal) -> Case {
 
 // The position of each document's replacement, by the id that it names.
 fn replacements(documents: [Document], ids: Set<Text>) -> Map<Text, Int> {
+  claim if succeeds {
+    every at, document in documents {
+      if document.replaces is some(id) { result.get(id) == at }
+    }
+  }
+
   var positions = Map<Text, Int>()
   for at, document in documents {
     id = document.replaces else continue
@@ -152,7 +170,10 @@ fn replacements(documents: [Document], ids: Set<Text>) -> Map<Text, Int> {
 }
 
 // The documents that the case file replaces or withdraws. It fails if one of them can't be.
-fn retired_ids(documents: [Document], replacement_at: Map<Text, Int>) -> Set<Text> {
+fn retired_ids(documents: [Document], ids: Set<Text>) -> Set<Text> {
+  claim if succeeds { keeps_essentials(documents) }
+
+  replacement_at = replacements(documents, ids)
   var retired = Set<Text>()
   for document in documents {
     id = document.id

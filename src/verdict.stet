@@ -41,12 +41,13 @@ pub fn decide(case: Case, sent: Edition?, outcomes: Map<Text, Outcome>) -> Verdi
     }
   }
 
-  // A document that's added has the pages that came back for it.
+  // A document that's added has the pages that came back for it. Kept ones fill no withdrawn gap.
   claim if result is :ready(settled) {
     every document in case.appeal.documents {
       if outcomes.get(document.id) is some(:converted(pages)) {
         settled.edition.bundle.holds(:document(document.id), pages)
           or (sent is some(last) and last.bundle.has(:document(document.id)))
+          or (sent is some(last) and last.bundle.has(:gap(document.id)) and document.withdrawn)
       }
     }
   }
@@ -95,6 +96,12 @@ pub fn decide(case: Case, sent: Edition?, outcomes: Map<Text, Outcome>) -> Verdi
   problems += premature_changes(case, sent)
 
   if not problems.is_empty() { return :not_ready(problems) }
+  prove every document in case.appeal.documents {
+    is_awaited(document, sent)
+      or was_sent(:document(document.id), sent)
+      or (document.withdrawn and was_sent(:gap(document.id), sent))
+  }
+
   if sent is some(last) and plan.adds_nothing() { return :nothing_new(last) }
   settled = settling.settle(plan)
   prove every citation: Citation {
@@ -134,9 +141,25 @@ spec fn keeps_sent_documents(case: Case, sent: Edition) -> Bool {
   }
 }
 
+// No withdrawal or replacement that took effect in the sent edition is taken back or altered.
+spec fn keeps_sent_marks(case: Case, sent: Edition) -> Bool {
+  (every was in sent.appeal.documents {
+    if was.withdrawn {
+      any now in case.appeal.documents { now.id == was.id and now.withdrawn }
+    }
+  })
+    and every was in sent.appeal.documents {
+      if was.replaces is not none and sent.bundle.has(:document(was.id)) {
+        any now in case.appeal.documents { now.id == was.id and now.replaces == was.replaces }
+      }
+    }
+}
+
 // If such an edit were ignored, a citation of the new text would point to the old.
 fn altered_documents(case: Case, sent: Edition) -> List<Problem> {
-  claim if result.is_empty() { keeps_sent_documents(case, sent) }
+  claim if result.is_empty() {
+    keeps_sent_documents(case, sent) and keeps_sent_marks(case, sent)
+  }
 
   sent.appeal.documents.filter_map(was => {
     has_pages = sent.bundle.has(:document(was.id))
