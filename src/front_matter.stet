@@ -49,6 +49,10 @@ data Facts {
 }
 
 fn Facts.new(case: Case, bundle: Bundle) -> Facts {
+  claim every id: Text {
+    result.marks.get(id) == marking.mark_of(id, case.appeal, bundle)
+  }
+
   Facts {
     labels: Map.of(case.appeal.documents, document => (document.id, document.label())),
     marks: marking.marks(case.appeal, bundle),
@@ -58,6 +62,15 @@ fn Facts.new(case: Case, bundle: Bundle) -> Facts {
 }
 
 fn Facts.note_on(self, content: Content, bundle: Bundle) -> Note? {
+  claim if content.part is :document(id) {
+    (result is some(:withdrawn)) == (@marks.get(id) == :withdrawn)
+      and (result is some(:replaced_by(_))) == (@marks.get(id) == :replaced)
+  }
+
+  claim if content.part is :gap(id) {
+    (result is some(:withdrawn)) == (@marks.get(id) == :withdrawn and not bundle.has(:document(id)))
+  }
+
   mark = marking.mark_on(content.part, bundle, @marks)
   if mark == :withdrawn { return :withdrawn }
 

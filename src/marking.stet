@@ -1,20 +1,41 @@
 // Which of a bundle's documents are no longer relied on. Their pages stay, so they're marked.
-import ./appeal { Appeal }
+import ./appeal { Appeal, Document }
 import ./numbering { Bundle, Part }
 
 pub type Mark = replaced | withdrawn
+
+pub spec fn mark_of(id: Str, appeal: Appeal, bundle: Bundle) -> Mark? {
+  mark_given(id, appeal.documents, part => bundle.has(part))
+}
+
+// A document is only replaced once its replacement's own pages are in the bundle.
+pub spec fn mark_given(id: Str, documents: [Document], has: fn(Part) -> Bool) -> Mark? {
+  if any document in documents { document.id == id and document.withdrawn } {
+    :withdrawn
+  } else if any newer in documents { newer.replaces == id and has(:document(newer.id)) } {
+    :replaced
+  } else {
+    none
+  }
+}
 
 // By the document's id. One that still stands has no entry.
 pub type Marks = Map<Text, Mark>
 
 pub fn marks(appeal: Appeal, bundle: Bundle) -> Marks {
+  claim every id: Text { result.get(id) == mark_of(id, appeal, bundle) }
+
   marks_given(appeal, part => bundle.has(part))
 }
 
 // The marks of a bundle that needn't have been laid out yet. `has` says which parts are in it.
 pub fn marks_given(appeal: Appeal, has: fn(Part) -> Bool) -> Marks {
+  claim every id: Text { result.get(id) == mark_given(id, appeal.documents, has) }
+
   var found = Marks()
-  for document in appeal.documents {
+  for at, document in appeal.documents {
+    invariant every id: Text { found.get(id) == mark_given(id, appeal.documents[..at], has) }
+
     if document.withdrawn { found[document.id] = :withdrawn }
     if document.replaces is some(id) and has(:document(document.id)) {
       _ = found.get_or_insert(id, :replaced)

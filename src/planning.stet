@@ -2,7 +2,7 @@
 import json { Json }
 import ./appeal { Appeal, Case, Document }
 import ./conversion { Outcome }
-import ./marking
+import ./marking { Mark, mark_of }
 import ./numbering { Bundle, Content, Part }
 
 // The whole bundle as it stands after one filing, and the case file that it was made from.
@@ -56,6 +56,11 @@ pub spec fn Plan.adds(self, part: Part) -> Bool {
   part == :index(@edition)
     or (@has_argument and part == :argument(@edition))
     or any exhibit in @exhibits { exhibit.content.part == part }
+}
+
+// The mark that a document will have once the plan is carried out.
+pub spec fn Plan.planned_mark(self, id: Str) -> Mark? {
+  marking.mark_given(id, @case.appeal.documents, part => @sent.has(part) or @adds(part))
 }
 
 // Nothing that the plan adds is in the bundle already, or is added twice.
@@ -112,6 +117,16 @@ pub fn Plan.new(case: Case, sent: Edition?, outcomes: Map<Text, Outcome>) -> Pla
     }
   }
 
+  claim if sent is some(last) {
+    every id: Text {
+      if result.planned_mark(id) != mark_of(id, last.appeal, last.bundle) {
+        result.changes_marks and (result.has_argument or not case.cites(id))
+      }
+    }
+  }
+
+  claim adds_only_awaited(result.exhibits, case, sent)
+
   exhibits = new_exhibits(case, sent, outcomes)
   last = sent
     else return Plan { case, edition: 1, sent: Bundle.new(), has_argument: true, exhibits }
@@ -165,6 +180,13 @@ pub spec fn provides(
   }
 }
 
+spec fn adds_only_awaited(exhibits: [Exhibit], case: Case, sent: Edition?) -> Bool {
+  every document in case.appeal.documents {
+    is_awaited(document, sent)
+      or every exhibit in exhibits { exhibit.content.part != :document(document.id) }
+  }
+}
+
 // A replacement goes behind the document that it replaces. Any other goes behind its own gap sheet,
 // or else behind the one before it in the case file, not counting replacements.
 fn new_exhibits(case: Case, sent: Edition?, outcomes: Map<Text, Outcome>) -> List<Exhibit> {
@@ -174,6 +196,7 @@ fn new_exhibits(case: Case, sent: Edition?, outcomes: Map<Text, Outcome>) -> Lis
   }
 
   claim are_new(result, bundle)
+  claim adds_only_awaited(result, case, sent)
 
   var exhibits = List<Exhibit>(), previous = Part.argument(1)
   for at, document in case.appeal.documents {

@@ -20,6 +20,9 @@ pub fn Span.in_words(self) -> Text {
 
 // `mark` is the cited document's.
 pub fn Reference.in_words(self, mark: Mark?) -> Text {
+  claim if mark == :replaced { result.ends_with("[replaced]") }
+  claim if mark == :withdrawn { result.ends_with("[withdrawn]") }
+
   match self {
     :pages(span) | :gap(span) if mark is some(found) => "{span.in_words()} [{found.name}]"
     :pages(span) => span.in_words()

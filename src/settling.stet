@@ -1,6 +1,7 @@
 // Settles the page numbers. The index and the argument come before the pages that they cite, so
 // their lengths move those numbers, and longer numbers can lengthen them in turn.
 import ./front_matter { argument_pages, index_pages }
+import ./marking
 import ./numbering { Bundle, Content, Pages, Part }
 import ./planning { Edition, Plan, can_be_built_on }
 
@@ -76,6 +77,9 @@ pub fn settle(plan: Plan) -> Settled {
   claim follows_plan(final, plan)
   claim result.edition.is_sound()
   claim result.edition.number == plan.edition and result.edition.appeal == plan.case.appeal
+  claim every id: Text {
+    marking.mark_of(id, plan.case.appeal, final) == plan.planned_mark(id)
+  }
 
   // The index and the argument in the bundle are the ones written from its own, final numbers.
   claim final.holds(:index(plan.edition), index_pages(plan.case, final, plan.edition))

@@ -2,6 +2,7 @@
 import ./appeal { Case, Citation, Document }
 import ./conversion { Failure, Outcome }
 import ./front_matter { argument_pages, index_pages }
+import ./marking { mark_of }
 import ./numbering { Bundle }
 import ./planning { Edition, Plan, is_awaited, outcome_of, was_sent }
 import ./references
@@ -88,6 +89,46 @@ pub fn decide(case: Case, sent: Edition?, outcomes: Map<Text, Outcome>) -> Verdi
 
   // Nobody cites today's text of a document while the tribunal has another.
   claim if result is not :not_ready(_) and sent is some(last) { keeps_sent_documents(case, last) }
+
+  // Each later version of an essential document is there too, and none of them is withdrawn.
+  claim if result.bundle() is some(bundle) {
+    every document in case.appeal.documents {
+      if document.essential {
+        not document.withdrawn and every newer in case.appeal.documents {
+          if newer.replaces == document.id { newer.essential and bundle.has(:document(newer.id)) }
+        }
+      }
+    }
+  }
+
+  // Only what has been sent is replaced or withdrawn, and a withdrawn gap is never filled.
+  claim if result.bundle() is some(bundle) {
+    every document in case.appeal.documents {
+      may_take_effect(document, sent)
+        and if document.withdrawn and bundle.has(:document(document.id)) {
+          was_sent(:document(document.id), sent)
+        }
+    }
+  }
+
+  claim if result is not :not_ready(_) and sent is some(last) { keeps_sent_marks(case, last) }
+
+  // No mark changes without a new index, nor a cited one without a new argument.
+  claim if result is :nothing_new(last) {
+    every id: Text {
+      mark_of(id, case.appeal, last.bundle) == mark_of(id, last.appeal, last.bundle)
+    }
+  }
+
+  claim if result is :ready(Settled { edition: Edition { number, bundle, .. }, .. })
+      and not bundle.has(:argument(number))
+      and sent is some(last) {
+    every id: Text {
+      if case.cites(id) {
+        mark_of(id, case.appeal, bundle) == mark_of(id, last.appeal, last.bundle)
+      }
+    }
+  }
 
   plan = Plan(case, sent, outcomes)
   var problems = missing_essentials(case, sent, outcomes)
@@ -176,7 +217,17 @@ fn altered_documents(case: Case, sent: Edition) -> List<Problem> {
 
 fn prints_the_same(a: Document, b: Document) -> Bool { a.label() == b.label() and a.text == b.text }
 
+spec fn may_take_effect(document: Document, sent: Edition?) -> Bool {
+  (if document.replaces is some(id) { was_sent(:document(id), sent) })
+    and if document.withdrawn {
+      was_sent(:document(document.id), sent) or was_sent(:gap(document.id), sent)
+    }
+}
+
 fn premature_changes(case: Case, sent: Edition?) -> List<Problem> {
+  claim result.is_empty()
+    == every document in case.appeal.documents { may_take_effect(document, sent) }
+
   var problems = List<Problem>()
   for document in case.appeal.documents {
     if document.replaces is some(id) and not was_sent(:document(id), sent) {
