@@ -808,6 +808,19 @@ test "a replacement can change while it's a gap, and is final once its pages are
   })
 }
 
+test "a replacement that's withdrawn as a gap replaces nothing, and can make way for another"
+    with scenarios {
+  (a, b) = (document("a", "one"), document("b", "one", stand_in: rejects))
+  with_case("", () => {
+    _ = sent_report(`See {old a}.`, [a])
+    _ = sent_report(`See {old a}.`, [a, replacing("a", b)])
+    expect sent_report(`See {old a}.`, [a, withdrawn(replacing("a", b))])
+      .ends_with("1B  Index, edition 3\n\nNo longer relied on\n3A  b: withdrawn.\n")
+    expect sent_report(`See {old a}.`, [a, withdrawn(b), replacing("a", document("c", "one"))])
+      .ends_with("No longer relied on\n3  a: replaced by page 3B.\n")
+  })
+}
+
 // A document whose pages say "Diary, page 1." and so on.
 fn titled(
   id: Str,

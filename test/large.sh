@@ -50,3 +50,17 @@ mkdir instant
 sed 's/"seconds":1/"seconds":0/g' case/case.json > instant/case.json
 "$PROGRAM" build instant --deadline 2m --attempt-limit 1ms > out 2> err
 grep -q 'READY: .*, 0 gaps' out
+
+# Each of the first 1,999 documents gains a replacement in the next, which makes the longest chain
+# that there can be, and the last is withdrawn.
+awk '{ gsub(/[{]d/, "{old d"); gsub(/[{]"id"/, "\n&"); print }' instant/case.json | awk '
+  NR > 2 { sub(/[{]/, "{\"replaces\":\"d" NR - 2 "\",") }
+  NR == 2001 { sub(/[{]/, "{\"withdrawn\":true,") }
+  { print }' > case/case.json
+"$PROGRAM" build case --deadline 2m > out 2> err
+newest=$(awk '/ d2000: withdrawn/ { print $1 }' out)
+test "$(grep -c ": replaced by pages $newest\.$" out)" = 1999
+"$PROGRAM" send case > out
+test "$(grep -c "  d[0-9]* (form)\. Replaced by pages $newest\.$" case/sent-3/bundle.txt)" = 1999
+test "$(grep -c ' is at page [0-9A-Z]* \[replaced\]\.$' case/sent-3/bundle.txt)" = 1999
+grep -q 'd2000p7 is at page [0-9A-Z]* \[withdrawn\]\.$' case/sent-3/bundle.txt
