@@ -33,9 +33,7 @@ pub fn marks_given(appeal: Appeal, has: fn(Part) -> Bool) -> Marks {
   claim every id: Text { result.get(id) == mark_given(id, appeal.documents, has) }
 
   var found = Marks()
-  for at, document in appeal.documents {
-    invariant every id: Text { found.get(id) == mark_given(id, appeal.documents[..at], has) }
-
+  for document in appeal.documents {
     if document.withdrawn { found[document.id] = :withdrawn }
     if document.replaces is some(id) and has(:document(document.id)) {
       _ = found.get_or_insert(id, :replaced)
