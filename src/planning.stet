@@ -207,10 +207,12 @@ fn new_exhibits(case: Case, sent: Edition?, outcomes: Map<Text, Outcome>) -> Lis
       }
     }
 
-    // This is the document's own last part once it has one, and until then the part before it.
-    var latest = [Part.document(document.id), :gap(document.id)].first_where(
-      part => was_sent(part, sent)
-    ) else previous
+    if was_sent(:document(document.id), sent) {
+      if document.replaces is none { previous = :document(document.id) }
+      continue
+    }
+
+    var latest = if was_sent(:gap(document.id), sent) { Part.gap(document.id) } else { previous }
     if is_awaited(document, sent) {
       content = content_of(document, outcome_of(document, outcomes))
       if not was_sent(content.part, sent) {
