@@ -44,7 +44,7 @@ SPEC.md is a short brief. These are the readings that the program takes, and the
 - A later edition is made only for a new document, a new gap, a replacement, a withdrawal or a reworded argument. Its argument is issued again if it was reworded, cites a gap that has been filled, or has a citation whose mark changes.
 - A document can be replaced once its own pages have been sent, and withdrawn once they or its gap sheet have. Otherwise the bundle isn't ready. Those reasons come last, in the order of the documents that ask for the change.
 - A document counts as replaced only once its replacement's pages are in the bundle. Replacing or withdrawing the replacement doesn't revive it. A sent document may gain `replaces`, and doesn't move.
-- A withdrawn gap is never converted or filled, even from kept pages, and isn't counted, listed or warned of as a gap.
+- A withdrawn gap is never converted or filled, even from kept pages, and isn't counted, listed or warned of as a gap. Any pages that were kept for it stay in the draft's kept-pages.json, in case the withdrawal is taken back before it's sent.
 - A replacement or withdrawal that has taken effect in a sent edition is final. Undoing or altering it, or taking its document out, counts as changing or removing a sent document. The `replaces` of a gap, even a withdrawn one, hasn't taken effect, and may still change.
 - A new index's row has at most one note, the first that applies of "Withdrawn", "Replaced by" (the newest version in the bundle, even a withdrawn one), "In place of" (the one directly replaced) and "Now called". A gap sheet's row says "Withdrawn" only if the gap was never filled, and a filled one's always points to its own document.
 - A citation never moves to a new version. `{old ID}` gives the document's own pages, or a withdrawn gap's sheet, with "[replaced]" or "[withdrawn]" on the same line. While the document stands, it prints as an ordinary citation.

@@ -51,6 +51,28 @@ trouble, such as a mistake in case.json.
 | `documents` | In the bundle's order. Each has an `id`, a `title`, a `kind` (`letter`, `statement` or `form`), `essential` (true or false), `text` and perhaps a `date`. |
 | a document's `text` | A list. Each item begins a page, and runs on for as many as it needs. |
 | a document's `stand_in` | Optional. How its converter behaves: the `seconds` that an attempt takes, how many attempts it `crashes`, and its `ending` (`converts`, `rejects` or `hangs`). |
+| a document's `replaces` | Optional. The id of a sent document that this is the new version of. |
+| a document's `withdrawn` | Optional. `true` withdraws a sent document, or closes a sent gap for good. |
+
+## Replacing or withdrawing a sent document
+
+Leave the old document in case.json, since its pages stay in the bundle. Add the new version under a
+new id with `"replaces": "statement"`, or give the old one `"withdrawn": true`. Either makes an edition,
+and **is final once that's sent.** The filing list has it under "No longer relied on", and the index reads:
+
+    5-7    Statement (statement). Replaced by pages 7A-7B.
+    7A-7B  Corrected statement (statement). In place of pages 5-7.
+    8-9    Diary (statement). Withdrawn.
+    10     GAP: GP letter (letter). Withdrawn.
+
+While a replacement is only a gap, the old document stands. An essential document can't be withdrawn,
+and its replacement has to be essential too.
+
+A citation never moves to the new version, so `{statement:2}` becomes a mistake. Cite the new id, or
+write `{old statement}`, `{old statement:2}` or `{old statement:2-3}` to mention the old pages on
+purpose. That prints as `page 6 [replaced]` or `pages 8-9 [withdrawn]`.
+
+Don't go back to an earlier version of this program after that, as it doesn't know of these marks.
 
 ## What's proved
 
@@ -63,15 +85,24 @@ The proofs are about runs that finish, and about the bundle's pages before they'
 - In each draft that's saved, the new index and any new argument are the ones written from the
   bundle's final numbers. That the writing puts the right number in each place is only tested.
 - If the argument isn't issued again, its words are those of the last sent edition's case file, and
-  each of its citations works out to the same numbers as in that edition.
+  each of its citations works out to the same numbers and the same mark as in that edition.
+- A document's mark is "withdrawn" just if case.json says so, and otherwise "replaced" just if its
+  replacement's own pages are in the bundle. A reference that's given a mark ends with it, and the note
+  that's chosen for a document's row in the index agrees with its mark. Handing the marks to each
+  citation and row, printing the note, and which pages it points to are only tested.
+- A build never says that there's nothing new if a mark has changed.
+- In a ready bundle, only what has been sent is replaced or withdrawn, no withdrawn gap is filled, and
+  no replacement or withdrawal that took effect in the last sent edition is undone or altered.
 - A ready bundle has every essential document, and every other one or a gap sheet for it. A document
-  that it adds has the pages that were collected for it.
+  that it adds has the pages that were collected for it. It has every later version of an essential
+  document too, and none of those is withdrawn.
 - A build that isn't ready never exits with 0, and one that's ready does so only after saving its draft.
 - Pages that are reused from a draft are exactly those that the document's text is set into, whatever
   was done to the draft. Setting text into pages is only tested.
-- Whatever the verdict, the draft that's saved is given all the conversions that it was reached on. No
-  kept pages are passed over if they're still right and the page length is the same. Collecting the
-  conversions, writing them to the draft and reading them back are only tested.
+- Whatever the verdict, the draft that's saved is given all the conversions that it was reached on,
+  though for a withdrawn gap's in a ready draft that's only tested. No kept pages are passed over if
+  they're still right and the page length is the same. Collecting the conversions, writing them to the
+  draft and reading them back are only tested.
 - A later edition keeps the number and words of every page in the last sent edition's record, and all
   the pages that it adds have suffixes. It isn't ready if a sent document's text has been changed or
   taken out of case.json. Finding that record is only tested.
@@ -96,10 +127,12 @@ its filing-list.txt isn't read again, and its bundle.txt only by another `send`.
 
 - Reading citations, and printing the references, the index, the headings and the filing list. A test
   reads the printed bundles as a judge would. It follows each citation in the newest argument, each
-  row of each index, the newest index's "Replaced by" references, and each row of the filing list.
+  row of each index, the newest index's notes, and each row of the filing list.
 - That a bundle which should be ready is, that `send` accepts it, and that settling ends. Each test run
   compares 500 random histories of ten builds with a model. They cite ranges, add, remove, reorder and
-  rewrite documents, break and mend converters, and change the page length.
+  rewrite documents, break and mend converters, and change the page length. Another 300, of twenty
+  builds, also replace and withdraw documents, and check where each late page goes.
+- That case.json is refused for each mistake in a replacement or withdrawal, and only for those.
 - Collecting each document's pages from the converters, the retries, the attempt limit and the deadline.
 - Noticing that the last sent edition has been renamed, moved or edited, and that a kill, a power cut,
   a failing disk or a second run leaves each draft and edition whole.
