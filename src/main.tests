@@ -1,5 +1,4 @@
 // These tests run the real main on a simulated machine.
-import arrays
 import io
 import server/scenarios {
   CommandResult, check_all_or_nothing, check_concurrent, main_host, read_file, remove_file,
@@ -748,7 +747,7 @@ test "a document is replaced only when its replacement's pages arrive" with scen
 
 test "sent documents that gain replaces stay put, and withdrawing the newest revives none"
     with scenarios {
-  [a, b, c] = arrays.map(["a", "b", "c"], id => document(id, "one"))
+  (a, b, c) = (document("a", "one"), document("b", "one"), document("c", "one"))
   with_case("", () => {
     _ = sent_report("None.", [c, a, b])
     expect sent_report("None.", [replacing("a", b), a, replacing("b", c)]).ends_with("""
@@ -795,7 +794,7 @@ test "an essential document's missing replacement stops the bundle" with scenari
 
 test "a replacement can change while it's a gap, and is final once its pages are sent"
     with scenarios {
-  [a, b, z] = arrays.map(["a", "b", "z"], id => document(id, "one"))
+  (a, b, z) = (document("a", "one"), document("b", "one"), document("z", "one"))
   with_case("", () => {
     _ = sent_report("None.", [a, z])
     _ = sent_report("None.", [a, z, replacing("z", document("b", "one", stand_in: rejects))])
