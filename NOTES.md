@@ -3,8 +3,7 @@
 ## Open questions
 SPEC.md is a short brief. These are the readings that the program takes, and the owner may want others.
 
-- **Where does a replacement go if its gap sheet was sent somewhere else, before it gained `replaces`?** It goes behind the document that it replaces, like any replacement, and the sheet's row in the index points to it. It could go behind its sheet, like other late documents.
-- **May a sent document stop being essential, and be withdrawn?** Yes, even in one edit, since `essential` can always be changed. Rule 12 goes by what case.json says today.
+- **Should a later bundle.txt show today's case number on pages that have already been sent?** The ticket says that every page shows the number, and that the next build uses what's in case.json, but rule 4 says that a sent page keeps its words. Rule 4 wins: a sent page keeps the case number that it was sent with, or stays without one, as the tribunal's copy does. So once the number is added, corrected or removed after a `send`, the pages of one bundle.txt can differ, and nothing warns of that.
 
 ## Rules that must always hold
 1. Every reference in a finished bundle points to the right page of the right document.
@@ -19,6 +18,8 @@ SPEC.md is a short brief. These are the readings that the program takes, and the
 10. The newest argument never points to a replaced or withdrawn page without marking it so.
 11. The newest index marks exactly the documents that are replaced or withdrawn, and never calls one replaced while its replacement is missing.
 12. A ready bundle has the newest version of every essential document, not withdrawn.
+13. Every page that a filing list says to file shows the case number that heads that list.
+14. A case number never moves a line to another page, or changes a page's number.
 
 ## Other rules
 - "Sent" means that `send` was run. The program reaches no tribunal: a person runs `send`, and then files what it names.
@@ -26,6 +27,8 @@ SPEC.md is a short brief. These are the readings that the program takes, and the
 - No sent page changes, not even the index or the argument. A later edition adds a new index, and a new argument if that has changed, on suffixed pages behind the old ones.
 - A fixed edition's files are never repaired. `send` reports a changed bundle.txt, which then has to come from a backup, and doesn't notice a changed filing-list.txt.
 - Correcting the appeal's title makes no edition. The new title appears on the next index or argument that's issued for another reason.
+- Adding, correcting or removing `case_number` makes no edition and costs no conversion. The next report, and every page that hasn't been sent, has what case.json says today.
+- A `case_number` of `null` is the same as none. An empty one is a mistake in case.json, and so is a JSON number.
 - One account uses a case folder. Only the one that owns draft/ can build over it, and anyone else is told so after converting.
 - The converters are stopped a tenth of the time before the deadline, or 10 s before it if that's later. A build ends sooner if they've all finished. One that still runs late says so, and keeps its verdict. No more is kept back for sending and filing, so give an earlier deadline than the real one.
 - A deadline that has already passed is refused. For a late addition, give its own deadline.
@@ -39,10 +42,12 @@ SPEC.md is a short brief. These are the readings that the program takes, and the
 - A citation past a document's last page makes the bundle not ready. One of an unknown id is a mistake in case.json, and so is a brace in the argument that isn't part of a citation, or a control character other than a line break (LF or CR LF).
 - Text is wrapped at 72 columns, and runs of spaces become one. Blank lines at the end of a paragraph or an item are dropped. A word or a reference is never split, so a longer word overhangs.
 - A late document goes behind its gap sheet, or else behind the one before it in case.json, passing over any that has `replaces`. A replacement, or its gap sheet, goes behind the document that it replaces. If suffixed pages are there already, it goes behind those, whatever the order in case.json. Those that one edition adds at one place are in case.json's order. Suffixes run from A to Z, and then AA, AB.
+- A replacement goes behind the document that it replaces even if its gap sheet was sent somewhere else, before it gained `replaces`. The sheet's row in the index points to it.
 - A document that has been sent can't be edited or taken out of case.json: the bundle isn't ready until it's put back. A new version needs a new id. One that's only a gap may be taken out, unless its withdrawal has been sent, and its sheet stays.
 - If a sent gap is still open and its document's name in case.json now differs, a new index's row gives both: `GAP: GP letter (letter). Now called Letter from Dr Okafor (letter, 2026-11-03).` The sheet keeps the old name, and citations still point to it. Each build warns of it under "Gap sheets to check" until the document is sent, in case the id now means another document. The bundle is still ready, and retitling alone makes no edition.
 - A later edition is made only for a new document, a new gap, a replacement, a withdrawal or a reworded argument. Its argument is issued again if it was reworded, cites a gap that has been filled, or has a citation whose mark changes.
 - A document can be replaced once its own pages have been sent, and withdrawn once they or its gap sheet have. Otherwise the bundle isn't ready. Those reasons come last, in the order of the documents that ask for the change.
+- A sent document may stop being essential and be withdrawn, even in one edit. Rule 12 goes by what case.json says today.
 - A document counts as replaced only once its replacement's pages are in the bundle. Replacing or withdrawing the replacement doesn't revive it. A sent document may gain `replaces`, and doesn't move.
 - A withdrawn gap is never converted or filled, even from kept pages, and isn't counted, listed or warned of as a gap. Any pages that were kept for it stay in the draft's kept-pages.json, in case the withdrawal is taken back before it's sent.
 - A replacement or withdrawal that has taken effect in a sent edition is final. Undoing or altering it, or taking its document out, counts as changing or removing a sent document. The `replaces` of a gap, even a withdrawn one, hasn't taken effect, and may still change.
