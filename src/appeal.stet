@@ -11,6 +11,11 @@ type Prose = Text
 type Title = Text
   where not it.is_blank() and is_printable(it) and not it.has('\n'), "must be one line of text"
 
+pub type CaseNumber = Text
+  where 1 <= it.size <= 30
+      and it.bytes.all(b => b is 'A'..='Z' | 'a'..='z' | '0'..='9' | '/' | '-' | '.'),
+    "must be 1 to 30 characters, each an ASCII letter, a digit, /, - or ."
+
 type Id = Text where is_id(it), "must be lower-case letters, digits, - or _"
 type LineCount = Int where it >= 1
 pub type PageInDocument = Int where it >= 1
@@ -25,6 +30,7 @@ fn is_id(text: Str) -> Bool {
 
 pub data Appeal {
   title: Title,
+  case_number: CaseNumber? = none,
   lines_per_page: LineCount = 48,
   argument: Paragraphs,
   documents: List<Document>,

@@ -144,6 +144,31 @@ test "a document that is described wrongly is refused" {
   expect refusal(source("x", letter.replace(right, wrong))).contains(message)
 }
 
+fn numbered(value: Str) -> Text {
+  source("x").replace(`"argument"`, "\"case_number\":{value},\"argument\"")
+}
+
+test "a case number is optional, and is a text of 1 to 30 characters" {
+  expect parse(each(source("x"), numbered("null"))).appeal.case_number is none
+
+  number = "7".repeat(each(1, 30))
+  expect parse(numbered(json.quote(number))).appeal.case_number == number
+
+  wrong = each(json.quote(""), json.quote("7".repeat(31)), "7", `["7"]`)
+  expect refusal(numbered(wrong)).contains("case_number")
+}
+
+test "a case number has only ASCII letters, digits, slashes, hyphens and full stops" {
+  allowed = "ABCDEFGHIJKLMNOPQRSTUVWXYZabcdefghijklmnopqrstuvwxyz0123456789/-."
+  character = "{Char(u8(each(0..256)))}"
+  answer = refusal(numbered(json.quote(each("{character}SC", "SC{character}"))))
+  expect if allowed.contains(character) {
+    answer == "accepted"
+  } else {
+    answer.contains("case_number")
+  }
+}
+
 test "a damaged case file is read or refused, and never panics" (position: u16, new_byte: u8?) {
   var damaged = source(`See {gp} and {gp:1-2}.`).into_bytes()
   at = Int(position) % damaged.size

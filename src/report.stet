@@ -71,7 +71,9 @@ pub fn nothing_new(case: Case, sent: Edition, outcomes: Map<Text, Outcome>) -> T
 }
 
 fn join(case: Case, summary: Str, details: [Text]) -> Text {
-  lines = typeset.wrap(case.appeal.title) + typeset.wrap(summary) + [""] + details
+  var lines = typeset.wrap(case.appeal.title)
+  if case.appeal.case_number is some(number) { lines.push("Case {number}") }
+  lines += typeset.wrap(summary) + [""] + details
   lines.join("\n") + "\n"
 }
 
