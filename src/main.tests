@@ -1075,6 +1075,62 @@ test "an edit of the case number needs a new build, but makes no edition" with s
   })
 }
 
+// The numbers of the draft's pages that show this case number.
+fn pages_showing(number: Str?) -> Text {
+  reader.sheets(text_of("case/draft/bundle.txt"))
+    .filter(sheet => sheet.case_number() == number)
+    .map(sheet => sheet.number)
+    .join(" ")
+}
+
+test "every unsent page shows today's case number, even if its conversion was kept" with scenarios {
+  change = each(NumberEdit.all)
+  with_case(numbered(change.was, usual_case(rejects)), () => {
+    expect run_command(build_command).exit_code == 0
+    write_file("case/case.json", numbered(change.now, usual_case(rejects)))
+    expect run_command(build_command).stderr == "gp: the converter rejected it\n"
+    expect pages_showing(change.now) == "1 2 3 4 5 6 7"
+  })
+}
+
+test "a sent page keeps the case number that it was sent with, or stays without one"
+    with scenarios {
+  change = each(NumberEdit.all)
+  with_case(numbered(change.was, usual_case(rejects)), () => {
+    build_and_send()
+    write_file("case/case.json", numbered(change.now, usual_case("")))
+    expect run_command(build_command).exit_code == 0
+    expect pages_showing(change.was) == "1 2 3 4 5 6 7"
+    expect pages_showing(change.now) == "1A 2A 5A 5B"
+    expect run_command("send case").exit_code == 0
+  })
+}
+
+test "a draft from before there were case numbers can be sent, and built on" with scenarios {
+  with_case(usual_case(rejects), () => {
+    expect run_command(build_command).exit_code == 0
+    record = text_of("case/draft/edition.json").replace(`"case_number":null,`, "")
+    expect not record.contains("case_number")
+    write_file("case/draft/edition.json", record)
+    expect run_command("send case").exit_code == 0
+
+    write_file("case/case.json", numbered("SC/1", usual_case("")))
+    expect run_command(build_command).exit_code == 0
+    expect pages_showing("SC/1") == "1A 2A 5A 5B"
+  })
+}
+
+test "a draft isn't sent if its pages and their record were given another case number"
+    with scenarios {
+  with_case(numbered("SC/1", usual_case("")), () => {
+    expect run_command(build_command).exit_code == 0
+    (record, bundle) = ("case/draft/edition.json", "case/draft/bundle.txt")
+    write_file(record, text_of(record).replace(`"SC/1","pages"`, `"SC/2","pages"`))
+    write_file(bundle, text_of(bundle).replace("SC/1", "SC/2"))
+    expect run_command("send case") == not_sent(not_as_built)
+  })
+}
+
 test "a draft that's out of date, or has been tampered with, isn't sent" with scenarios {
   with_case(usual_case(hangs), () => {
     build_and_send()

@@ -1,5 +1,6 @@
 // Page numbers, and the bundle that hands them out. Only this module can number a page.
 import json { Json }
+import ./appeal { CaseNumber }
 
 // Page 12 has the suffix 0, page 12A has 1, and page 12AA has 27.
 pub data PageNumber { base: Size, suffix: Size = 0 }
@@ -25,7 +26,8 @@ pub type Pages = List<Page> where it.size >= 1
 // What a run of pages is. A gap is the sheet that stands where a missing document belongs.
 pub type Part = index(edition: Int) | argument(edition: Int) | document(id: Text) | gap(id: Text)
 
-pub data Content { part: Part, title: Text, pages: Pages }
+// Each part has its own case number, so that a later edit of the case file changes no sent page.
+pub data Content { part: Part, title: Text, case_number: CaseNumber? = none, pages: Pages }
 
 // Content with its place in the bundle. Its pages run 12, 13, 14, or else 12A, 12B, 12C.
 pub data Section { content: Content, first: PageNumber }

@@ -1,6 +1,6 @@
 // Works out what an edition adds to the pages that have been sent, and where that goes.
 import json { Json }
-import ./appeal { Appeal, Case, Document }
+import ./appeal { Appeal, Case, CaseNumber, Document }
 import ./conversion { Outcome }
 import ./marking { Mark, mark_of }
 import ./numbering { Bundle, Content, Part }
@@ -214,7 +214,7 @@ fn new_exhibits(case: Case, sent: Edition?, outcomes: Map<Text, Outcome>) -> Lis
 
     var latest = if was_sent(:gap(document.id), sent) { Part.gap(document.id) } else { previous }
     if is_awaited(document, sent) {
-      content = content_of(document, outcome_of(document, outcomes))
+      content = content_of(document, outcome_of(document, outcomes), case.appeal.case_number)
       if not was_sent(content.part, sent) {
         exhibits.push(Exhibit { content, follows: replaced_part(document, sent) else latest })
         latest = content.part
@@ -235,12 +235,18 @@ fn replaced_part(document: Document, sent: Edition?) -> Part? {
 }
 
 // A document's pages, or else the sheet that marks its gap.
-fn content_of(document: Document, outcome: Outcome) -> Content {
+fn content_of(document: Document, outcome: Outcome, case_number: CaseNumber?) -> Content {
   match outcome {
-    :converted(pages) => Content { part: :document(document.id), title: document.label(), pages }
+    :converted(pages) => Content {
+      part: :document(document.id),
+      title: document.label(),
+      case_number,
+      pages,
+    }
     :failed(_) => Content {
       part: :gap(document.id),
       title: gap_title(document.label()),
+      case_number,
       pages: [["This document was missing when this page was sent. See the latest index."]],
     }
   }

@@ -24,6 +24,17 @@ pub fn Sheet.order(self) -> (Int, Int, Text) {
   )
 }
 
+// The case number in the line of hyphens under the heading.
+pub fn Sheet.case_number(self) -> Text? {
+  rule = @whole.lines()[1]
+  expect rule.size == 72
+  if rule == "-".repeat(72) { return none }
+
+  ["--", "Case", number, hyphens] = rule.split(' ').list() else panic("it's a case number's line")
+  expect hyphens.bytes.all(byte => byte == '-')
+  number
+}
+
 // The numbers of the first and last of some sheets, as a reference would give them.
 pub fn span(found: [Sheet]) -> Text {
   if found.size == 1 { found[0].number } else { "{found[0].number}-{found[found.size - 1].number}" }

@@ -25,12 +25,20 @@ fn lay_out(plan: Plan, index: Pages, argument: Pages) -> Bundle {
 
   var bundle = copy plan.sent
   mark = if plan.edition == 1 { "" } else { ", edition {plan.edition}" }
-  new_index = Content { part: :index(plan.edition), title: "Index{mark}", pages: index }
+  case_number = plan.case.appeal.case_number
+  new_index = Content {
+    part: :index(plan.edition),
+    title: "Index{mark}",
+    case_number,
+    pages: index,
+  }
+
   place(edit bundle, plan, new_index, follows: :index(1))
   if plan.has_argument {
     new_argument = Content {
       part: :argument(plan.edition),
       title: "Argument{mark}",
+      case_number,
       pages: argument,
     }
 

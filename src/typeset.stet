@@ -58,7 +58,7 @@ pub fn print_bundle(bundle: Bundle) -> Text {
   for section in bundle.sections {
     for at, page in section.content.pages {
       if not printed.is_empty() { printed.add("\u{c}") }
-      printed.add("{heading(section, at + 1)}\n{"-".repeat(line_width)}\n")
+      printed.add("{heading(section, at + 1)}\n{heading_rule(section)}\n")
       for line in page { printed.add("{line}\n") }
     }
   }
@@ -70,4 +70,10 @@ pub fn print_bundle(bundle: Bundle) -> Text {
 fn heading(section: Section, page: Int) -> Text {
   right = "  ({page} of {section.size()})  Page {section.number_of(page)}"
   unicode.fit(section.content.title, line_width - right.size, "...") + right
+}
+
+// The line of hyphens under the heading. This too reads nothing but the section.
+fn heading_rule(section: Section) -> Text {
+  number = section.content.case_number else return "-".repeat(line_width)
+  "-- Case {number} ".pad_end(line_width, '-')
 }

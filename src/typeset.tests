@@ -47,3 +47,21 @@ test "each page is headed by its title and its number" {
     "{"Long".repeat(12)}Lon...  (2 of 2)  Page 3\n{rule}\nd\n",
   ]
 }
+
+test "a case number goes in the line of hyphens, which stays 72 columns wide" {
+  (case_number, rule) = each(
+    ("7", "-- Case 7 --------------------------------------------------------------"),
+    ("SC123/27/00456", "-- Case SC123/27/00456 -------------------------------------------------"),
+    (
+      "ua-2027-000123-PIP/Leeds.00030",
+      "-- Case ua-2027-000123-PIP/Leeds.00030 ---------------------------------",
+    ),
+  )
+
+  var bundle = Bundle.new()
+  bundle.append(Content { part: :index(1), title: "Index", case_number, pages: [["a"], ["b"]] })
+  expect print_bundle(bundle).split('\u{c}').map(page => "{page}") == [
+    "Index{" ".repeat(49)}  (1 of 2)  Page 1\n{rule}\na\n",
+    "Index{" ".repeat(49)}  (2 of 2)  Page 2\n{rule}\nb\n",
+  ]
+}
