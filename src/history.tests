@@ -42,7 +42,13 @@ fn Paper.json(self) -> Text {
     + "\"text\":[{text}],\"stand_in\":\{\"ending\":\"{ending}\"}}"
 }
 
-data CaseFile { papers: List<Paper> = [], height: Int = 4, wording: Int = 1, next_id: Int = 1 }
+data CaseFile {
+  papers: List<Paper> = [],
+  height: Int = 4,
+  wording: Int = 1,
+  next_id: Int = 1,
+  number: Text? = none,
+}
 
 // The order is by id, so that moving a document doesn't reword the argument.
 fn CaseFile.argument(self) -> Text {
@@ -62,6 +68,7 @@ fn CaseFile.argument(self) -> Text {
 
 fn CaseFile.json(self) -> Text {
   "\{\"title\":\"Appeal\",\"lines_per_page\":{@height},\"argument\":[\"{@argument()}\"],"
+    + (@number.map(number => "\"case_number\":\"{number}\",") else "")
     + "\"documents\":[{@papers.map(paper => paper.json()).join(",")}]}"
 }
 
@@ -80,6 +87,12 @@ fn random_citation(edit rng: Rng, pages: Int) -> Citation {
     10 => :range(from, pages + 1)
     else => :range(from, from + rng.below(pages - from + 1))
   }
+}
+
+// A third of the time there's no number.
+fn random_number(edit rng: Rng) -> Text? {
+  if rng.below(3) == 0 { return none }
+  "ua-2027-000123-PIP/Leeds.00030"[rng.below(30)..]
 }
 
 fn CaseFile.add_paper(edit self, edit rng: Rng) {
@@ -332,9 +345,25 @@ fn CaseFile.expect_late_places(self, sheets: [Sheet], sent: [Sheet]) {
   }
 }
 
+// Builds the same appeal in plain/, where it never has a case number. The report can only differ by
+// the number's line, and each sheet by its line of hyphens.
+fn CaseFile.expect_same_without_number(self, report: Str, printed: Text?) {
+  write_file("plain/case.json", CaseFile { ..self, number: none }.json())
+  plain_report = run_command("build plain --deadline 10s").stdout
+  number_line = @number.map(number => "Case {number}\n") else ""
+  expect report == "Appeal\n{number_line}{plain_report.trim_prefix("Appeal\n")}"
+  expect read_file("plain/draft/bundle.txt") == printed.map(text => without_numbers(text))
+}
+
+fn without_numbers(printed: Str) -> Text {
+  printed.split('\n')
+    .map(line => if line.starts_with("-- Case ") { "-".repeat(72) } else { "{line}" })
+    .join("\n")
+}
+
 // Edits case/case.json, builds and perhaps sends, ten times over. A history that replaces and
 // withdraws documents is twice as long, since more of its edits are refused.
-pub fn follow(seed: Int, retires_documents: Bool = false) {
+pub fn follow(seed: Int, retires_documents: Bool = false, edits_number: Bool = false) {
   var rng = random.new(seed), last_ready = CaseFile {}
   var sent: Model? = none, previous: Model? = none, sent_sheets = List<Sheet>()
   for _ in 0..if retires_documents { 20 } else { 10 } {
@@ -347,6 +376,8 @@ pub fn follow(seed: Int, retires_documents: Bool = false) {
       if rng.below(2) == 0 { case = copy last_ready }
       for _ in 0..=rng.below(2) { case.retire(edit rng) }
     }
+
+    if edits_number and rng.below(2) == 0 { case.number = random_number(edit rng) }
 
     write_file("case/case.json", case.json())
     drafted = read_file("case/draft/bundle.txt")
@@ -364,6 +395,7 @@ pub fn follow(seed: Int, retires_documents: Bool = false) {
 
     expect result.exit_code == if is_ready { 0 } else { 1 }
     expect (printed is not none) == has_draft
+    if edits_number { case.expect_same_without_number(result.stdout, printed) }
 
     // If there's nothing new, what was sent has to be right still.
     sheets = if printed is some(text) { reader.sheets(text) } else { copy sent_sheets }
@@ -384,6 +416,7 @@ pub fn follow(seed: Int, retires_documents: Bool = false) {
 
     if rng.below(2) == 0 {
       expect run_command("send case").exit_code == if has_draft { 0 } else { 1 }
+      if has_draft and edits_number { expect run_command("send plain").exit_code == 0 }
       if has_draft { (sent, sent_sheets) = (model, sheets) }
     }
   }

@@ -1659,3 +1659,9 @@ test "the same holds when documents are also replaced and withdrawn" with scenar
   seed = each(0..300)
   with_case("", () => history.follow(seed, retires_documents: true))
 }
+
+test "the same holds when the case number changes too, and it moves no line or page"
+    with scenarios {
+  seed = each(0..150)
+  with_case("", () => history.follow(seed, retires_documents: seed % 2 == 0, edits_number: true))
+}

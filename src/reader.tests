@@ -159,6 +159,10 @@ pub fn expect_filing_list(
 
   expect filed == all.filter(sheet => not sent.has(sheet))
 
+  // In these tests, the appeal's title takes one line.
+  case_number = list.lines()[1].strip_prefix("Case ")
+  expect filed.all(sheet => sheet.case_number() == case_number)
+
   gaps = all.filter(
     sheet => sheet.title.starts_with("GAP: ")
       and replacement(all, sheet.title).is_empty()
