@@ -63,9 +63,10 @@ pub spec fn Plan.planned_mark(self, id: Str) -> Mark? {
   marking.mark_given(id, @case.appeal.documents, part => @sent.has(part) or @adds(part))
 }
 
-// Nothing that the plan adds is in the bundle already, or is added twice.
+// Nothing that the plan adds is in the bundle already, is added twice, or has another case number.
 pub spec fn Plan.is_sound(self) -> Bool {
   are_new(@exhibits, @sent)
+    and (every exhibit in @exhibits { exhibit.content.case_number == @case.appeal.case_number })
     and if @edition == 1 {
       @sent.sections.is_empty() and @has_argument
     } else {
@@ -197,6 +198,7 @@ fn new_exhibits(case: Case, sent: Edition?, outcomes: Map<Text, Outcome>) -> Lis
 
   claim are_new(result, bundle)
   claim adds_only_awaited(result, case, sent)
+  claim every exhibit in result { exhibit.content.case_number == case.appeal.case_number }
 
   var exhibits = List<Exhibit>(), previous = Part.argument(1)
   for at, document in case.appeal.documents {

@@ -7,11 +7,14 @@ import ./planning { Edition, Plan, can_be_built_on }
 
 pub data Settled { edition: Edition, rounds: Int }
 
-// The bundle has the plan's parts and no others, and leaves the sent pages as they were.
+// The bundle has the plan's parts, with its case number, and no others. It leaves the sent pages as
+// they were.
 pub spec fn follows_plan(bundle: Bundle, plan: Plan) -> Bool {
   (plan.sent.sections.is_empty() or bundle.only_adds_to(plan.sent))
     and (every section in bundle.sections {
-      plan.sent.sections.has(section) or plan.adds(section.content.part)
+      plan.sent.sections.has(section)
+        or (plan.adds(section.content.part)
+          and section.content.case_number == plan.case.appeal.case_number)
     })
     and every exhibit in plan.exhibits { bundle.holds(exhibit.content.part, exhibit.content.pages) }
 }

@@ -74,6 +74,9 @@ fn heading(section: Section, page: Int) -> Text {
 
 // The line of hyphens under the heading. This too reads nothing but the section.
 fn heading_rule(section: Section) -> Text {
+  claim result.size == 72
+  claim if section.content.case_number is some(shown) { result.starts_with("-- Case {shown} ") }
+
   number = section.content.case_number else return "-".repeat(line_width)
   "-- Case {number} ".pad_end(line_width, '-')
 }

@@ -61,6 +61,13 @@ pub fn decide(case: Case, sent: Edition?, outcomes: Map<Text, Outcome>) -> Verdi
     settled.edition.appeal == case.appeal and settled.edition.number == (sent?.number else 0) + 1
   }
 
+  // Each part that hasn't been sent, and so is on the filing list, has today's case number.
+  claim if result is :ready(settled) {
+    every section in settled.edition.bundle.sections {
+      was_sent(section.content.part, sent) or section.content.case_number == case.appeal.case_number
+    }
+  }
+
   // The new index, and any new argument, are the ones written from the bundle's final numbers.
   claim if result is :ready(Settled { edition: Edition { number, bundle, .. }, .. }) {
     bundle.holds(:index(number), index_pages(case, bundle, number))
