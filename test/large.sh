@@ -3,10 +3,10 @@
 # pages each. One after another, their conversions would take over half an hour.
 set -eu
 
-# Every second document ends as $1 says.
+# Every second document ends as $1 says, and $2 is the case number.
 write_case() {
-  awk -v ending="$1" 'BEGIN {
-    printf "{\"title\":\"Large\",\"argument\":[\"Facts.\""
+  awk -v ending="$1" -v number="$2" 'BEGIN {
+    printf "{\"title\":\"Large\",\"case_number\":\"%s\",\"argument\":[\"Facts.\"", number
     for (i = 1; i <= 2000; i++) printf ",\"d%dp7 is at {d%d:7}.\"", i, i
     printf "],\"documents\":["
     for (i = 1; i <= 2000; i++) {
@@ -32,18 +32,24 @@ count_right_citations() {
 }
 
 mkdir case
-write_case rejects
+write_case rejects SC/1
 "$PROGRAM" build case --deadline 2m > out 2> err
 grep -q 'READY: .*, 1,000 gaps' out
 "$PROGRAM" send case > out
 test "$(count_right_citations case/sent-1/bundle.txt)" = "1000 of 1000"
 
 # The first edition's argument is still there, and its citations have to be right too.
-write_case converts
+write_case converts SC/2
 "$PROGRAM" build case --deadline 2m > out 2> err
 grep -q 'READY: .* to insert, 0 gaps' out
 "$PROGRAM" send case > out
 test "$(count_right_citations case/sent-2/bundle.txt)" = "3000 of 3000"
+
+# Each edition's pages show the case number that they were sent with.
+for edition in 1 2; do
+  filed=$(awk '/^READY/ { gsub(/,/, "", $2); print $2 }' case/sent-$edition/filing-list.txt)
+  test "$(grep -c "^-- Case SC/$edition -*$" case/sent-2/bundle.txt)" = "$filed"
+done
 
 # The time that the other documents take to be set into pages doesn't count against an attempt.
 mkdir instant
