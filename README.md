@@ -46,6 +46,7 @@ trouble, such as a mistake in case.json.
 | Field | Meaning |
 |-|-|
 | `title` | The appeal's name. |
+| `case_number` | Optional. The tribunal's number for the appeal: 1 to 30 ASCII letters, digits, `/`, `-` or `.`. |
 | `lines_per_page` | 48 if it's left out. |
 | `argument` | Its paragraphs. `{id}` cites a document, and `{id:2}` or `{id:2-4}` some of that document's own pages. |
 | `documents` | In the bundle's order. Each has an `id`, a `title`, a `kind` (`letter`, `statement` or `form`), `essential` (true or false), `text` and perhaps a `date`. |
@@ -53,6 +54,20 @@ trouble, such as a mistake in case.json.
 | a document's `stand_in` | Optional. How its converter behaves: the `seconds` that an attempt takes, how many attempts it `crashes`, and its `ending` (`converts`, `rejects` or `hangs`). |
 | a document's `replaces` | Optional. The id of a sent document that this is the new version of. |
 | a document's `withdrawn` | Optional. `true` withdraws a sent document, or closes a sent gap for good. |
+
+## The case number
+
+With `"case_number": "SC123/27/00456"`, each report has the line `Case SC123/27/00456` after the
+appeal's title, and every page to be filed shows the number under its heading:
+
+    Decision (letter)                                       (1 of 2)  Page 3
+    -- Case SC123/27/00456 -------------------------------------------------
+
+You can add, correct or remove it, and then build again. That costs no finished conversion, and makes
+no edition by itself. **A page that has been sent keeps the case number that it was sent with,** or
+stays without one, in every later bundle.txt too.
+
+Don't go back to an earlier version of this program once a number has been sent, as it would drop it.
 
 ## Replacing or withdrawing a sent document
 
@@ -96,6 +111,9 @@ The proofs are about runs that finish, and about the bundle's pages before they'
 - A ready bundle has every essential document, and every other one or a gap sheet for it. A document
   that it adds has the pages that were collected for it. It has every later version of an essential
   document too, and none of those is withdrawn.
+- Every index, argument, document and gap sheet that an edition adds is given case.json's case number,
+  or none if that has none. The line of hyphens that's made for it shows that number, and is 72 columns
+  wide. Printing that line on each page, and the number at the head of the report, are only tested.
 - A build that isn't ready never exits with 0, and one that's ready does so only after saving its draft.
 - Pages that are reused from a draft are exactly those that the document's text is set into, whatever
   was done to the draft. Setting text into pages is only tested.
@@ -103,9 +121,9 @@ The proofs are about runs that finish, and about the bundle's pages before they'
   though for a withdrawn gap's in a ready draft that's only tested. No kept pages are passed over if
   they're still right and the page length is the same. Collecting the conversions, writing them to the
   draft and reading them back are only tested.
-- A later edition keeps the number and words of every page in the last sent edition's record, and all
-  the pages that it adds have suffixes. It isn't ready if a sent document's text has been changed or
-  taken out of case.json. Finding that record is only tested.
+- A later edition keeps the number, words and case number of every page in the last sent edition's
+  record, and all the pages that it adds have suffixes. It isn't ready if a sent document's text has
+  been changed or taken out of case.json. Finding that record is only tested.
 - `send` saves the edition's record, and then marks the draft as fixed, before it renames the draft.
   Only then does it say that it's fixed. That each file goes to the right place is only tested.
 
@@ -132,6 +150,9 @@ its filing-list.txt isn't read again, and its bundle.txt only by another `send`.
   compares 500 random histories of ten builds with a model. They cite ranges, add, remove, reorder and
   rewrite documents, break and mend converters, and change the page length. Another 300, of twenty
   builds, also replace and withdraw documents, and check where each late page goes.
+- That a case number moves no line or page, makes no edition and costs no conversion. Another 150
+  histories add, correct and remove it, and compare each report and bundle.txt with those of the same
+  appeal without one.
 - That case.json is refused for each mistake in a replacement or withdrawal, and only for those.
 - Collecting each document's pages from the converters, the retries, the attempt limit and the deadline.
 - Noticing that the last sent edition has been renamed, moved or edited, and that a kill, a power cut,
