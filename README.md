@@ -91,41 +91,60 @@ Don't go back to an earlier version of this program after that, as it doesn't kn
 
 ## What's proved
 
-The proofs are about runs that finish, and about the bundle's pages before they're printed.
+The proofs are about runs that finish, and about the bundle and the verdict that a build works out.
+**What goes in and comes out is only tested:** reading case.json and its citations, collecting each
+document's pages, printing the pages and the report, and reading and writing the right files.
+[REVIEWS.md](REVIEWS.md) lists the bugs that have been found there.
+
+Numbers and references:
 
 - No two pages have the same number, and the numbers rise from front to back.
 - No document, gap sheet, or edition of the index or argument is in a bundle twice.
 - The numbers worked out for a citation cover exactly the cited pages of the cited document, or its
-  gap sheet if the document is missing. Reading the citation and wording the reference are only tested.
-- In each draft that's saved, the new index and any new argument are the ones written from the
-  bundle's final numbers. That the writing puts the right number in each place is only tested.
-- If the argument isn't issued again, its words are those of the last sent edition's case file, and
-  each of its citations works out to the same numbers and the same mark as in that edition.
-- A document's mark is "withdrawn" just if case.json says so, and otherwise "replaced" just if its
-  replacement's own pages are in the bundle. A reference that's given a mark ends with it, and the note
-  that's chosen for a document's row in the index agrees with its mark. Handing the marks to each
-  citation and row, printing the note, and which pages it points to are only tested.
+  gap sheet if the document is missing.
+- A draft's new index, and any new argument, are written from the bundle's final numbers. That the
+  writing puts the right number and title in each place is only tested.
+- If the argument isn't issued again, its words haven't changed since the last sent edition, and nor
+  have any citation's numbers or mark.
+
+Being ready:
+
+- A ready bundle has every essential document, and every other one or a gap sheet for it. Each document
+  that it adds has the pages that were collected for it.
+- It has every later version of an essential document too, and none of those is withdrawn.
+- A build that isn't ready never exits with 0. A ready one does so only once the step that saves its
+  draft has succeeded.
+
+Sent pages:
+
+- A later edition keeps the number, words and case number of every page in the last sent edition's
+  record, and all the pages that it adds have suffixes.
+- A bundle isn't ready if a sent document's text has been changed or taken out of case.json.
+- `send` saves the edition's record, marks the draft as fixed, and renames it, in that order. Only then
+  does it say that it's fixed.
+
+Replacing and withdrawing:
+
+- A document's mark is "withdrawn" exactly when case.json says so. Otherwise it's "replaced" exactly when
+  its replacement's own pages are in the bundle.
+- A reference that's given a mark ends with it, and the note that's chosen for an index row agrees with
+  the mark that it's given. Giving each the right mark, and the pages that a note points to, are only tested.
 - A build never says that there's nothing new if a mark has changed.
 - In a ready bundle, only what has been sent is replaced or withdrawn, no withdrawn gap is filled, and
   no replacement or withdrawal that took effect in the last sent edition is undone or altered.
-- A ready bundle has every essential document, and every other one or a gap sheet for it. A document
-  that it adds has the pages that were collected for it. It has every later version of an essential
-  document too, and none of those is withdrawn.
-- Every index, argument, document and gap sheet that an edition adds is given case.json's case number,
-  or none if that has none. The line of hyphens that's made for it shows that number, and is 72 columns
-  wide. Printing that line on each page, and the number at the head of the report, are only tested.
-- A build that isn't ready never exits with 0, and one that's ready does so only after saving its draft.
-- Pages that are reused from a draft are exactly those that the document's text is set into, whatever
-  was done to the draft. Setting text into pages is only tested.
-- Whatever the verdict, the draft that's saved is given all the conversions that it was reached on,
-  though for a withdrawn gap's in a ready draft that's only tested. No kept pages are passed over if
-  they're still right and the page length is the same. Collecting the conversions, writing them to the
-  draft and reading them back are only tested.
-- A later edition keeps the number, words and case number of every page in the last sent edition's
-  record, and all the pages that it adds have suffixes. It isn't ready if a sent document's text has
-  been changed or taken out of case.json. Finding that record is only tested.
-- `send` saves the edition's record, and then marks the draft as fixed, before it renames the draft.
-  Only then does it say that it's fixed. That each file goes to the right place is only tested.
+
+The case number:
+
+- Every page that an edition adds is given case.json's case number, or none if that has none.
+- The line of hyphens that's made for a page shows its case number, and is 72 columns wide.
+
+Kept conversions:
+
+- When a build checks the last draft's pages, it accepts a document's only if they're exactly what today's
+  text would give. It accepts all such pages, unless the page length has changed. Setting text into pages,
+  and that the build goes on to use just the accepted ones, are only tested.
+- Whatever the verdict, every finished conversion that it was reached on is passed to the step that saves
+  the draft. For a withdrawn gap in a ready bundle, that's only tested.
 
 ## What's checked on every run
 
