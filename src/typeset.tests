@@ -32,6 +32,40 @@ test "an item's pages hold all its words, and stop at the last one" (
   expect not lines[lines.size - 1].is_blank()
 }
 
+// Something that can be typed in a line, the columns that it takes, and how it's printed.
+table Key        | typed: Str | width: Int | printed: Str | is_space: Bool {
+  letter         | "x"        | 1          | "x"          | false
+  accented       | "e\u{301}" | 1          | "e\u{301}"   | false
+  wide_letter    | "是"       | 2          | "是"         | false
+  space          | " "        | 1          | " "          | true
+  no_break_space | "\u{a0}"   | 1          | " "          | true
+  wide_space     | "\u{3000}" | 2          | "\u{3000}"   | true
+}
+
+type Runs = List<(Key, RunLength)> where it.size <= 8
+type RunLength = Int where 1 <= it <= 12
+
+test "a document's line that fits has every word where it stood, and a longer one is wrapped" (
+  runs: Runs,
+  last_space: Key,
+) {
+  keys = runs.flat_map(((key, length)) => List.filled(length, key))
+  width = keys.sum(key => key.width)
+
+  // The line is indented so that its last word ends in this column, unless it's too long for that.
+  indent = " ".repeat(max(each(0, 71, 72, 73) - width - 1, 0))
+  spaces_at_end = if last_space.is_space { last_space.typed.repeat(80) } else { "" }
+  line = indent + keys.map(key => key.typed).join("") + "X" + spaces_at_end
+  expected: List<Text> = if indent.size + width + 1 <= 72 {
+    [indent + keys.map(key => key.printed).join("") + "X"]
+  } else {
+    wrap(line)
+  }
+
+  item = [line, "", line].join(each("\n", "\r\n"))
+  expect document_pages([item], 2).flat_map(page => page) == expected + [""] + expected
+}
+
 test "pages that were set aside and aren't needed say that they're blank" {
   expect paginate(["a"], 5, at_least: 2) == [["a"], ["[This page is blank.]"]]
 }
