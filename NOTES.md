@@ -1,9 +1,7 @@
 # Notes
 
 ## Open questions
-SPEC.md is a short brief. These are the readings that the program takes, and the owner may want others.
-
-- **Should a later bundle.txt show today's case number on pages that have already been sent?** The ticket says that every page shows the number, and that the next build uses what's in case.json, but rule 4 says that a sent page keeps its words. Rule 4 wins: a sent page keeps the case number that it was sent with, or stays without one, as the tribunal's copy does. So once the number is added, corrected or removed after a `send`, the pages of one bundle.txt can differ, and nothing warns of that.
+None.
 
 ## Rules that must always hold
 1. Every reference in a finished bundle points to the right page of the right document.
@@ -20,6 +18,7 @@ SPEC.md is a short brief. These are the readings that the program takes, and the
 12. A ready bundle has the newest version of every essential document, not withdrawn.
 13. Every page that a filing list says to file shows the case number that heads that list.
 14. A case number never moves a line to another page, or changes a page's number.
+15. A document's line that fits is filed with every word where it stood.
 
 ## Other rules
 - "Sent" means that `send` was run. The program reaches no tribunal: a person runs `send`, and then files what it names.
@@ -40,7 +39,8 @@ SPEC.md is a short brief. These are the readings that the program takes, and the
 - A build that isn't ready, or has nothing new, replaces the draft with nothing-to-file.txt and kept-pages.json, and `send` then refuses. One that stops on a mistake in case.json leaves the draft alone.
 - A build overwrites draft/'s bundle.txt, filing-list.txt, edition.json, failures.json, edition-status.txt, kept-pages.json and nothing-to-file.txt. Just before that, it moves anything else in draft/ to a new set-aside-N/, and says so.
 - A citation past a document's last page makes the bundle not ready. One of an unknown id is a mistake in case.json, and so is a brace in the argument that isn't part of a citation, or a control character other than a line break (LF or CR LF).
-- Text is wrapped at 72 columns, and runs of spaces become one. Blank lines at the end of a paragraph or an item are dropped. A word or a reference is never split, so a longer word overhangs.
+- Titles, the argument and any line of a document that doesn't fit are wrapped at 72 columns, and their runs of spaces become one. A no-break space prints as an ordinary one, and a wide character takes two columns. Blank lines at the end of a paragraph or an item are dropped. A word or a reference is never split, so a longer word overhangs.
+- A document that an earlier version sent with its spaces collapsed stays so, and doesn't count as changed. To file it with its columns, replace it. If it's only in that version's draft, `send` says to build again, and that converts it again.
 - A late document goes behind its gap sheet, or else behind the one before it in case.json, passing over any that has `replaces`. A replacement, or its gap sheet, goes behind the document that it replaces. If suffixed pages are there already, it goes behind those, whatever the order in case.json. Those that one edition adds at one place are in case.json's order. Suffixes run from A to Z, and then AA, AB.
 - A replacement goes behind the document that it replaces even if its gap sheet was sent somewhere else, before it gained `replaces`. The sheet's row in the index points to it.
 - A document that has been sent can't be edited or taken out of case.json: the bundle isn't ready until it's put back. A new version needs a new id. One that's only a gap may be taken out, unless its withdrawal has been sent, and its sheet stays.

@@ -55,6 +55,10 @@ trouble, such as a mistake in case.json.
 | a document's `replaces` | Optional. The id of a sent document that this is the new version of. |
 | a document's `withdrawn` | Optional. `true` withdraws a sent document, or closes a sent gap for good. |
 
+A line of a document's `text` keeps its spaces, leading ones too, **if it fits in 72 columns** once the
+spaces at its end are dropped. So a form's answers stay under their headings. A longer line is wrapped,
+and each run of spaces in it becomes one, so it loses its columns.
+
 ## The case number
 
 With `"case_number": "SC123/27/00456"`, each report has the line `Case SC123/27/00456` after the
@@ -165,6 +169,7 @@ its filing-list.txt isn't read again, and its bundle.txt only by another `send`.
 - Reading citations, and printing the references, the index, the headings and the filing list. A test
   reads the printed bundles as a judge would. It follows each citation in the newest argument, each
   row of each index, the newest index's notes, and each row of the filing list.
+- That a document's line which fits keeps every word where it stood, on generated lines.
 - That a bundle which should be ready is, that `send` accepts it, and that settling ends. Each test run
   compares 500 random histories of ten builds with a model. They cite ranges, add, remove, reorder and
   rewrite documents, break and mend converters, and change the page length. Another 300, of twenty

@@ -11,20 +11,47 @@ const no_break_space = "\u{a0}"
 pub fn unbroken(text: Str) -> Text { text.replace(" ", no_break_space) }
 
 // Wraps text behind a label, such as a paragraph's number, and indents the later lines to match.
-// A word is never split. Blank lines at the end are dropped, since they could add an empty page.
+// A word is never split.
 pub fn wrap(text: Str, label: Str = "") -> List<Text> {
   label_width = unicode.display_width(label)
-  room = F64(line_width - label_width)
-  var lines = wrapping.at_spaces(text, room, word => F64(unicode.display_width(word)))
-  while lines.last() is some(last) and last.is_blank() { _ = lines.pop() }
-  if lines.is_empty() { lines.push("") }
+  var lines = without_blank_end(fill(text, line_width - label_width))
   for at, edit line in lines {
     indent: Text = if at == 0 { label } else { " ".repeat(label_width) }
-    line = (indent + line).replace(no_break_space, " ").trim_end()
+    line = with_plain_spaces(indent + line)
   }
 
   lines
 }
+
+// The lines of one item of a document's text. A line that fits keeps its spaces, since they may be
+// all that says which column an answer is in.
+fn document_lines(item: Str) -> List<Text> {
+  var lines = List<Text>()
+  for line in item.split('\n') {
+    (kept, _) = unicode.split_suffix_where(line, c => c.is_space())
+    if unicode.display_width(kept) <= line_width {
+      lines.push(kept)
+    } else {
+      lines += fill(line.trim_suffix("\r"), line_width)
+    }
+  }
+
+  without_blank_end(lines).map(line => with_plain_spaces(line))
+}
+
+// Puts as many words on each line as fit, with one space between them.
+fn fill(text: Str, width: Int) -> List<Text> {
+  wrapping.at_spaces(text, F64(width), word => F64(unicode.display_width(word)))
+}
+
+// Blank lines at the end could add an empty page. This leaves at least one line.
+fn without_blank_end(take lines: List<Text>) -> List<Text> {
+  while lines.last() is some(last) and last.is_blank() { _ = lines.pop() }
+  if lines.is_empty() { lines.push("") }
+  lines
+}
+
+fn with_plain_spaces(line: Str) -> Text { line.replace(no_break_space, " ").trim_end() }
 
 // Sets rows of a label and a text, with the texts lined up behind the widest label.
 pub fn columns(rows: [(Text, Text)]) -> List<Text> {
@@ -48,7 +75,7 @@ pub fn document_pages(text: [Text], lines_per_page: Int) -> Pages {
   require text.size >= 1 and lines_per_page >= 1
 
   var pages = List<Page>()
-  for item in text { pages.append(paginate(wrap(item), lines_per_page)) }
+  for item in text { pages.append(paginate(document_lines(item), lines_per_page)) }
   pages
 }
 
