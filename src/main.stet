@@ -205,6 +205,11 @@ fn announce_sent(edition: Int) -> u8 {
 }
 
 fn run(command: Command) -> u8 {
+  // Any print can wait for its reader. Log covers all of standard error, and a lock only logs if
+  // it waits, which the case folder's doesn't.
+  claim never uses Log except [io.lock]
+  claim never uses Stdout
+
   match command {
     :build(folder, options) => build(folder.path(), options)
     :send(folder) => send(folder.path())
