@@ -19,6 +19,7 @@ None.
 13. Every page that a filing list says to file shows the case number that heads that list.
 14. A case number never moves a line to another page, or changes a page's number.
 15. A document's line that fits is filed with every word where it stood.
+16. What a build saves, and when, never depends on whether its output is being read.
 
 ## Other rules
 - "Sent" means that `send` was run. The program reaches no tribunal: a person runs `send`, and then files what it names.
@@ -56,7 +57,7 @@ None.
 - The filing list's "No longer relied on" has just what this edition replaces or withdraws, in page order. Its "replaced by" gives the same pages as the index.
 - These are mistakes in case.json: an ordinary citation of a document that's withdrawn or named in any `replaces`; a `replaces` that names an unknown id or goes in a circle; two replacements of one document; a document that's both withdrawn and named in a `replaces`; and an essential document that's withdrawn, or whose replacement isn't essential.
 - `send` works the draft out again, and refuses it if case.json, edition.json, bundle.txt or filing-list.txt has changed since the build. It takes each gap's reason from the draft's failures.json. Sending twice does no harm, and the second time it stops if the fixed bundle.txt has been changed or removed.
-- A run that finds another at work in the same folder stops at once, and doesn't wait.
+- A run that finds another at work in the same folder stops at once, and doesn't wait. One that's only waiting to print is no longer at work, and that wait doesn't count as running late.
 - If the last sent edition's record is missing, can't be read or differs from last-sent.json, nothing is built or sent. If its folder is lost for good, copy last-sent.json to sent-N/edition.json.
 - If last-sent.json is missing, the next run copies it from the last sent-N folder, unless another folder holds a later edition that was fixed. Then `build` and `send` exit with 2, naming the folder and the name that it needs. They do the same if that edition is later than last-sent.json's.
 - A folder is known to be fixed by its edition-status.txt, if this account can read that. One that an earlier version fixed has none, and is only noticed if its name begins with "sent-", such as "sent-2 posted".

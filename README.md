@@ -27,6 +27,9 @@ Each build replaces draft/, and moves any files of your own from there to set-as
 and so on. It keeps the finished conversions in draft/, even if the bundle isn't ready, so the next
 build only converts what's new, edited or still missing.
 
+**A run prints nothing until its work is done,** not even how each conversion went. So a paused
+terminal or a pager can't hold up the converters or the draft.
+
 `send FOLDER` renames the draft to sent-1/, sent-2/ and so on. Run it first, and then file a copy.
 **Leave those folders where they are,** and last-sent.json too, which is a copy of the last one's record.
 If that folder is renamed or moved, or its record is edited, nothing is built or sent until it's put back.
@@ -141,6 +144,11 @@ The case number:
 
 - Every page that an edition adds is given case.json's case number, or none if that has none.
 - The line of hyphens that's made for a page shows its case number, and is 72 columns wide.
+
+Output:
+
+- The work of `build` and `send` makes no call that prints, apart from library calls that only do so
+  after a wait, and are told not to wait. That Stet's runtime prints nothing meanwhile is only tested.
 
 Kept conversions:
 

@@ -10,6 +10,7 @@ import system
 import ./appeal { Case }
 import ./conversion { Failures }
 import ./keeping { Kept }
+import ./messages { Messages }
 import ./planning { Edition }
 import ./sending { Draft }
 import ./status { Status }
@@ -147,7 +148,7 @@ fn CaseFolder.finish_sending(self, record: [u8]) {
   if io.exists("{@path}/sent-{number}") { return }
   @sync()
   @fix_draft(number)
-  io.print_error("bundle: an earlier send fixed edition {number}, which is now in sent-{number}")
+  Messages.add("bundle: an earlier send fixed edition {number}, which is now in sent-{number}")
 }
 
 // Earlier versions of this program kept no last-sent.json, and someone may have deleted it.
@@ -170,7 +171,7 @@ fn CaseFolder.restore_last_sent_record(self) {
   record = io.read("{@path}/sent-{number}/edition.json")
   found = decode(record, "sent-{number}/edition.json").number
   if found != number { fail error.other("sent-{number} holds edition {found}") }
-  io.save_new("{@path}/last-sent.json", record)
+  io.save_new("{@path}/last-sent.json", record, wait: 0s)
 }
 
 fn read_if_there(path: Path) -> List<u8>? {
@@ -334,7 +335,7 @@ fn CaseFolder.set_aside_other_files(self) {
   top.make_folders(aside)
   for entry in others {
     top.rename_new("draft/{entry.name}", "{aside}/{entry.name}")
-    io.print_error("bundle: moved draft/{entry.name} to {aside}/, since a build replaces draft/")
+    Messages.add("bundle: moved draft/{entry.name} to {aside}/, since a build replaces draft/")
   }
 }
 

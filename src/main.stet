@@ -10,6 +10,7 @@ import ./case_folder { CaseFolder }
 import ./conversion { Converter, Failures, Outcome }
 import ./deadline
 import ./keeping { Kept }
+import ./messages { Messages }
 import ./planning
 import ./report
 import ./sending
@@ -92,10 +93,13 @@ claim never uses files except [
 const exit_not_ready: u8 = 1
 const exit_trouble: u8 = 2
 
-fn build(path: Path, options: Build) -> u8 {
+// How a run ends. `text` is for standard output.
+data Answer { exit_code: u8, text: Text? = none }
+
+fn build(path: Path, options: Build) -> Answer {
   // The exit code is the verdict's, and a bundle that's called ready has been saved.
   claim if succeeds {
-    (result != 0) == (last verdict.decide returned :not_ready(_))
+    (result.exit_code != 0) == (last verdict.decide returned :not_ready(_))
   }
 
   claim if succeeds {
@@ -124,58 +128,57 @@ fn build(path: Path, options: Build) -> u8 {
       options.converters else tasks.unlimited,
       options.attempt_limit else forever,
       deadline.time_for_converters(time_left) - (Clock.monotonic() - start),
-      (document, outcome) => show_progress(document, outcome),
+      (document, outcome) => note_outcome(document, outcome),
     )
   }
 
   for id, outcome in take new_outcomes { outcomes[id] = outcome }
 
-  (exit_code, text) = match verdict.decide(case, sent, outcomes) {
+  answer = match verdict.decide(case, sent, outcomes) {
     :ready(settled) => {
       filing_list = report.filing_list(case, sent, settled, outcomes)
       kept = Kept.needed_beside(settled.edition, case, outcomes)
       folder.save_ready(settled.edition, Failures.among(outcomes), filing_list, kept)
-      (u8(0), filing_list)
+      Answer { exit_code: 0, text: filing_list }
     }
     :nothing_new(last) => {
       explanation = report.nothing_new(case, last, outcomes)
       folder.save_explanation(explanation, Kept.among(case, outcomes))
-      (u8(0), explanation)
+      Answer { exit_code: 0, text: explanation }
     }
     :not_ready(problems) => {
       explanation = report.explanation(case, problems)
       folder.save_explanation(explanation, Kept.among(case, outcomes))
-      (exit_not_ready, explanation)
+      Answer { exit_code: exit_not_ready, text: explanation }
     }
   }
 
   overrun = Clock.monotonic() - start - time_left
   if overrun > 0s {
-    io.print_error("bundle: finished {overrun} after the deadline")
+    Messages.add("bundle: finished {overrun} after the deadline")
   }
 
-  io.write_stdout(text)
-  exit_code
+  answer
 }
 
 // A draft that can't be read mustn't stop the build that replaces it.
 fn kept_outcomes(folder: CaseFolder, case: Case) -> Map<Text, Outcome> {
   kept = folder.kept() catch e {
-    io.print_error("bundle: not using the last draft: {e}")
+    Messages.add("bundle: not using the last draft: {e}")
     return Map()
   }
 
   (kept else return Map()).outcomes_for(case)
 }
 
-fn show_progress(document: Document, outcome: Outcome) {
-  io.print_error(match outcome {
+fn note_outcome(document: Document, outcome: Outcome) {
+  Messages.add(match outcome {
     :converted(pages) => "{document.id}: {pages.size.with_noun("page", "pages")}"
     :failed(failure) => "{document.id}: {failure.reason}"
   })
 }
 
-fn send(path: Path) -> u8 {
+fn send(path: Path) -> Answer {
   folder = case_folder.open(path)
   case = folder.read_case()
   sent = folder.last_sent()
@@ -186,28 +189,31 @@ fn send(path: Path) -> u8 {
       return announce_sent(last.number)
     }
 
-    return io.report(exit_not_ready, "bundle: not sent: no draft is ready")
+    return refuse_to_send("no draft is ready")
   }
 
   if sending.refusal(case, sent, draft) is some(refusal) {
-    return io.report(exit_not_ready, "bundle: not sent: {refusal.message}, so build it again")
+    return refuse_to_send("{refusal.message}, so build it again")
   }
 
   folder.mark_sent(draft)
   announce_sent(draft.edition.number)
 }
 
-fn announce_sent(edition: Int) -> u8 {
-  io.write_stdout(
-    "Edition {edition} is fixed. File a copy of sent-{edition}, and leave that folder where it is.\n"
-  )
-  0
+fn refuse_to_send(why: Str) -> Answer {
+  Messages.add("bundle: not sent: {why}")
+  Answer { exit_code: exit_not_ready }
 }
 
-fn run(command: Command) -> u8 {
-  // Any print can wait for its reader. Log covers all of standard error, and a lock only logs if
-  // it waits, which the case folder's doesn't.
-  claim never uses Log except [io.lock]
+fn announce_sent(edition: Int) -> Answer {
+  text = "Edition {edition} is fixed. File a copy of sent-{edition}, and leave that folder where it is.\n"
+  Answer { exit_code: 0, text }
+}
+
+fn run(command: Command) -> Answer {
+  // Any print can wait for its reader. Log covers all of standard error, and these two only log if
+  // they wait, which they're told not to.
+  claim never uses Log except [io.lock, io.save_new]
   claim never uses Stdout
 
   match command {
@@ -216,7 +222,21 @@ fn run(command: Command) -> u8 {
   }
 }
 
+fn print_messages() {
+  for line in Messages.lines() { io.print_error(line) }
+}
+
 fn main() -> u8 {
   options = cli.read<Options>("bundle") catch e { return cli.report(e) }
-  run(options.command) catch e { io.report(exit_trouble, "bundle: {e}") }
+  answer = run(options.command) catch e {
+    print_messages()
+    return io.report(exit_trouble, "bundle: {e}")
+  }
+
+  print_messages()
+  if answer.text is some(text) {
+    io.write_stdout(text) catch e { return io.report(exit_trouble, "bundle: {e}") }
+  }
+
+  answer.exit_code
 }

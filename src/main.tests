@@ -516,6 +516,16 @@ test "a caseworker's own file in draft/ is set aside, and the build says where" 
   })
 }
 
+test "a build that fails still says where it moved a file" with scenarios {
+  with_case(case_file("None.", []), () => {
+    write_file("case/draft/notes.txt", "My own words.")
+    write_file("case/.partial-tree-of-draft", "This is in the way of the new draft.")
+    result = run_command(build_command)
+    expect result.exit_code == 2 and result.stderr.lines().size == 2
+    expect result.stderr.starts_with("bundle: moved draft/notes.txt to set-aside-1/")
+  })
+}
+
 test "whatever fails, a file that's being set aside isn't lost" with scenarios {
   with_case(usual_case(""), () => {
     expect run_command(build_command).exit_code == 0

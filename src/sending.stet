@@ -18,7 +18,7 @@ pub data Draft {
   filing_list: List<u8>,  // filing-list.txt
 }
 
-pub table Refusal | message: LogLine {
+pub table Refusal | message: Str {
   case_changed    | "case.json has changed since the draft was built"
   lacks_essential | "the draft lacks an essential document"
   out_of_step     | "the draft doesn't follow on from what was last sent"
