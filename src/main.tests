@@ -606,7 +606,8 @@ test "a document that comes after sending is filed as suffixed pages" with scena
 
     for _ in 0..2 {
       expect run_command("send case") == CommandResult {
-        stdout: "Edition 2 is fixed. File a copy of sent-2, and leave that folder where it is.\n",
+        stdout: "Edition 2 is fixed. From sent-2/bundle.txt, file the pages that filing-list.txt names.\n"
+          + "The rest of sent-2 is private. Leave that folder where it is.\n",
       }
     }
 
@@ -1074,7 +1075,8 @@ test "a case number heads each report, and correcting it costs no conversion" wi
 
     write_alder("SC123/27/00456", rejects, rejects)
     expect run_command("send case") == CommandResult {
-      stdout: "Edition 1 is fixed. File a copy of sent-1, and leave that folder where it is.\n",
+      stdout: "Edition 1 is fixed. From sent-1/bundle.txt, file the pages that filing-list.txt names.\n"
+        + "The rest of sent-1 is private. Leave that folder where it is.\n",
     }
 
     expect saved_report("nothing-to-file.txt") == """
