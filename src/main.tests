@@ -551,14 +551,16 @@ table OwnFile | file_name: Str {
 type Chore = save(Place, OwnFile) | build(is_ready: Bool) | send
 type Chores = List<Chore> where it.size <= 12
 
-// The text of every file in the case folder, at any depth.
-fn all_texts() -> List<Text> {
+// The name of everything in the case folder, at any depth.
+fn all_names() -> List<Text> {
   entries = main_host().run_function(() => {
     io.walk("case", _ => true) catch _ { panic("it can be listed") }
   })
 
-  entries.filter_map(entry => read_file("case/" + entry.name))
+  entries.map(entry => entry.name)
 }
+
+fn all_texts() -> List<Text> { all_names().filter_map(name => read_file("case/" + name)) }
 
 test "no command loses a file that a person saved in the case folder" (chores: Chores)
     with scenarios {
@@ -778,6 +780,38 @@ test "kept pages don't fill a withdrawn gap, and are still there if it's taken b
 
     if each(true, false) { expect report_on("--deadline 8s", "None.", [hung]) == filled }
     expect run_command("send case").exit_code == 0
+  })
+}
+
+// All that's in the files and folders that `send` names, on the lines that say to file something.
+fn handed_over(instructions: Str) -> Text {
+  named = instructions.lines()
+    .filter(line => line.lower_ascii().contains(" file "))
+    .flat_map(line => line.words().map(word => "{word.trim_suffix(",")}"))
+  all_names()
+    .filter(name => named.any(word => name == word or name.starts_with("{word}/")))
+    .filter_map(name => read_file("case/" + name))
+    .join("")
+}
+
+type Private = own_notes(OwnFile) | open_gap | withdrawn_gap | converted_then_withdrawn
+
+test "whatever is private, nothing that send says to file has it" (private: Private)
+    with scenarios {
+  gap = document("gp", if private is :own_notes(_) { "dear" } else { "secret" }, stand_in: rejects)
+  with_case("", () => {
+    _ = sent_report("None.", [gap])
+    if private is :converted_then_withdrawn {
+      _ = report_on("--deadline 8s", "None.", [gap.replace(rejects, "")])
+    }
+
+    latest = if private is :open_gap { copy gap } else { withdrawn(gap) }
+    _ = report_on("--deadline 8s", "None.", [latest, document("diary", "monday")])
+    if private is :own_notes(file) { write_file("case/draft/" + file.file_name, "secret") }
+    for _ in 0..2 {
+      filed = handed_over(run_command("send case").stdout)
+      expect filed.contains("monday") and not filed.contains("secret")
+    }
   })
 }
 
