@@ -30,7 +30,10 @@ build only converts what's new, edited or still missing.
 **A run prints nothing until its work is done,** not even how each conversion went. So a paused
 terminal or a pager can't hold up the converters or the draft.
 
-`send FOLDER` renames the draft to sent-1/, sent-2/ and so on. Run it first, and then file a copy.
+`send FOLDER` renames the draft to sent-1/, sent-2/ and so on. Run it first. Then, from that
+folder's bundle.txt, file the pages that its filing-list.txt names. **The rest of the folder is private:**
+it can hold your own notes, and the whole text of documents that the tribunal never had.
+
 **Leave those folders where they are,** and last-sent.json too, which is a copy of the last one's record.
 If that folder is renamed or moved, or its record is edited, nothing is built or sent until it's put back.
 

@@ -206,7 +206,11 @@ fn refuse_to_send(why: Str) -> Answer {
 }
 
 fn announce_sent(edition: Int) -> Answer {
-  text = "Edition {edition} is fixed. File a copy of sent-{edition}, and leave that folder where it is.\n"
+  text = """
+    Edition {edition} is fixed. From sent-{edition}/bundle.txt, file the pages that filing-list.txt names.
+    The rest of sent-{edition} is private. Leave that folder where it is.
+
+    """
   Answer { exit_code: 0, text }
 }
 
