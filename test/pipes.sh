@@ -1,5 +1,5 @@
 #!/bin/sh
-# Puts named pipes in place of the program's own files. Nothing ever writes to them.
+# Puts a named pipe that nothing writes to, or another odd thing, in place of each of a case's files.
 set -eu
 
 fail() {
@@ -25,44 +25,80 @@ write_case() {
   echo "{\"title\":\"Appeal\",\"argument\":[\"Facts.\"],\"documents\":[$documents]}" > case/case.json
 }
 
-# Makes case/ a copy of the folder $1, with a pipe as its file $2.
+# Makes case/ a copy of the folder $1, with a $kind in place of its file $2.
 start_from() {
-  what="a pipe as $2, in $1"
+  what="a $kind as $2, in $1"
   rm -rf case
   cp -R "$1" case
   rm -f "case/$2"
-  mkfifo "case/$2"
+  case $kind in
+    pipe) mkfifo "case/$2" ;;
+    folder) mkdir "case/$2" ;;
+    link) mkfifo case/pipe && ln -s "$PWD/case/pipe" "case/$2" ;;
+  esac
 }
 
+# The build has to reuse the last draft's conversion of b, unless this is where that was kept.
 expect_set_aside() {
   expect_exit 0 build
   [ -e "case/set-aside-1/${1#draft/}" ] || fail "it wasn't set aside"
-  expect_exit 0 send
+  [ "$1" = draft/edition.json ] || ! grep -q '^b: ' err || fail 'b was converted again'
 }
 
+# The run has to stop, and leave all the names in the folder as they were.
 expect_named() {
+  names=$(ls -iR case)
   expect_exit 2 "$1"
   grep -qF "$2" err || fail "$1 didn't name it"
+  [ "$(ls -iR case)" = "$names" ] || fail "$1 changed the folder"
 }
 
-# The second edition is ready to send.
 what='setting up'
 mkdir case
 write_case a
 expect_exit 0 build
 expect_exit 0 send
+cp -R case sent
+
+# The second edition is ready to send.
 write_case a b
 expect_exit 0 build
 mv case drafted
 
-for file in draft/kept-pages.json draft/edition.json; do
-  start_from drafted $file
-  expect_set_aside $file
+# Its send was stopped before it had marked the draft.
+cp -R drafted stopped
+cp stopped/draft/edition.json stopped/last-sent.json
+
+# Only edition-status.txt shows that the first edition was fixed.
+cp -R sent renamed
+mv renamed/sent-1 renamed/posted
+rm renamed/last-sent.json
+
+for kind in pipe folder link; do
+  for file in $(cd drafted && echo *.json */*) draft/kept-pages.json draft/nothing-to-file.txt; do
+    start_from drafted $file
+    case $file in
+      draft/*) expect_set_aside $file; expect_exit 0 send ;;
+      case.json | last-sent.json | sent-1/edition.json) expect_named build $file ;;
+      *) expect_exit 0 build ;;
+    esac
+
+    start_from drafted $file
+    case $file in
+      draft/kept-pages.json | draft/nothing-to-file.txt) expect_exit 0 send ;;
+      draft/* | case.json | last-sent.json | sent-1/edition.json) expect_named send $file ;;
+      *) expect_exit 0 send ;;
+    esac
+  done
+
+  start_from sent sent-1/bundle.txt
+  expect_named send sent-1/bundle.txt
+
+  start_from stopped draft/edition-status.txt
+  expect_named send draft/edition-status.txt
+  expect_set_aside draft/edition-status.txt
+  grep -q 'Edition 2 is fixed' case/sent-2/edition-status.txt || fail "the send wasn't finished"
+
+  start_from renamed posted/edition-status.txt
+  expect_named build posted/edition-status.txt
 done
-
-start_from drafted draft/bundle.txt
-expect_named send draft/bundle.txt
-
-start_from drafted last-sent.json
-expect_named build last-sent.json
-expect_named send last-sent.json
