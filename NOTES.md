@@ -39,6 +39,8 @@ None.
 - Conversions are kept in draft/, so deleting that loses them. Kept pages that are damaged or altered are converted again, all of them if their file can't be read, and never stop a build.
 - A build that isn't ready, or has nothing new, replaces the draft with nothing-to-file.txt and kept-pages.json, and `send` then refuses. One that stops on a mistake in case.json leaves the draft alone.
 - A build overwrites draft/'s bundle.txt, filing-list.txt, edition.json, failures.json, edition-status.txt, kept-pages.json and nothing-to-file.txt. Just before that, it moves anything else in draft/ to a new set-aside-N/, and says so.
+- A link isn't an ordinary file, but case.json or a sent folder may be a link to elsewhere in the case folder.
+- A run needs case.json, last-sent.json and the last sent edition.json to be ordinary files. `send` needs the same of the draft's files, but for kept-pages.json and nothing-to-file.txt, and of the fixed bundle.txt if it's run again. Another folder's edition-status.txt is only needed if that folder has a later edition than the last known to be sent.
 - A citation past a document's last page makes the bundle not ready. One of an unknown id is a mistake in case.json, and so is a brace in the argument that isn't part of a citation, or a control character other than a line break (LF or CR LF).
 - Titles, the argument and any line of a document that doesn't fit are wrapped at 72 columns, and their runs of spaces become one. A no-break space prints as an ordinary one, and a wide character takes two columns. Blank lines at the end of a paragraph or an item are dropped. A word or a reference is never split, so a longer word overhangs.
 - A document that an earlier version sent with its spaces collapsed stays so, and doesn't count as changed. To file it with its columns, replace it. If it's only in that version's draft, `send` says to build again, and that converts it again.

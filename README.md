@@ -42,6 +42,9 @@ case folder, by the edition-status.txt that `send` leaves in it. **That has a li
 is missing, a folder that was moved elsewhere, or was fixed by an earlier version and then renamed, can
 go unnoticed, and its pages can be renumbered.
 
+No run waits on a named pipe, or on anything else that's in place of one of the program's own files. If
+it's in draft/, a build sets it aside and goes on. Otherwise a run that needs the file exits with 2, and names it.
+
 The exit code is 0 for ready, sent or nothing new, 1 for not ready or not sent, and 2 for any other
 trouble, such as a mistake in case.json.
 
@@ -193,6 +196,7 @@ its filing-list.txt isn't read again, and its bundle.txt only by another `send`.
 - Noticing that the last sent edition has been renamed, moved or edited, and that a kill, a power cut,
   a failing disk or a second run leaves each draft and edition whole.
 - Setting your own files aside. One that's saved in draft/ while a build is writing there is still lost.
+- What each command does with a pipe, a folder or a link in place of each file.
 - The warning that a sent gap sheet no longer has its document's name, and the index's "Now called".
 - Size. With 2,000 documents and 20,000 full pages, a build takes about 2 s beyond the converters' time.
   Part of the work grows with the square of the number of documents, and at 30,000 it can take half a

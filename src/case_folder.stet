@@ -3,6 +3,7 @@
 // last-sent.json is a copy of the last one's record, and shows if that has been moved or edited.
 // Each edition's folder also holds its status, by which it's known under any name.
 import error
+import file_details
 import file_trees
 import io
 import json
@@ -30,15 +31,17 @@ table DraftFile | file_name: Str {
 // An open folder, which no other run can use until this is dropped.
 pub type CaseFolder { path: Path, lock: io.Lock }
 
+pub type Purpose = building | sending
+
 // This doesn't wait for another run, which might keep the folder until after our deadline.
-pub fn open(path: Path) -> CaseFolder {
+pub fn open(path: Path, purpose: Purpose) -> CaseFolder {
   lock = io.lock("{path}/", wait: 0s) catch io.Error { reason: :busy, .. } {
     fail error.other("another run is busy with this appeal")
   }
 
   folder = CaseFolder { path, lock }
   match folder.last_sent_record() {
-    some(record) => folder.finish_sending(record)
+    some(record) => folder.finish_sending(record, purpose)
     none => folder.restore_last_sent_record()
   }
 
@@ -46,7 +49,8 @@ pub fn open(path: Path) -> CaseFolder {
 }
 
 pub fn CaseFolder.read_case(self) -> Case {
-  appeal.parse(io.read("{@path}/case.json")) catch appeal.Invalid(invalid) {
+  source = file_details.open_regular_file("{@path}/case.json").read_all()
+  appeal.parse(source) catch appeal.Invalid(invalid) {
     fail error.other("case.json: {system.unquoted_line(invalid.why)}")
   }
 }
@@ -78,7 +82,7 @@ pub fn CaseFolder.last_sent(self) -> Edition? {
 // Fails unless a sent edition's bundle.txt still has the pages that were fixed.
 pub fn CaseFolder.check_sent_bundle(self, edition: Edition) {
   number = edition.number
-  if io.read("{@path}/sent-{number}/bundle.txt") != typeset.print_bundle(edition.bundle).bytes {
+  if read_file("{@path}/sent-{number}/bundle.txt") != typeset.print_bundle(edition.bundle).bytes {
     fail error.other("sent-{number}/bundle.txt has changed since it was fixed, so put it back")
   }
 }
@@ -112,19 +116,35 @@ fn folder_number(name: Str) -> Int? { (try name.strip_prefix("sent-")).parse_dig
 
 // Returns none for anything but an edition's folder, and for one that an earlier version made.
 // What this account can't read isn't one of its editions, and nor is a link out of the folder.
-fn CaseFolder.status_of(self, name: Str) -> Status? {
+fn CaseFolder.read_status(self, name: Str) -> Status? {
   line = read_if_there("{@path}/{name}/edition-status.txt") catch e {
-    if e.reason is :denied | :invalid | :is_folder | :not_file { return none }
+    if e.reason is :denied | :invalid { return none }
     fail e
   }
 
   status.parse(try line)
 }
 
+// This also returns none if the status isn't an ordinary file.
+fn CaseFolder.status_of(self, name: Str) -> Status? {
+  @read_status(name) catch e {
+    if is_not_ordinary(e) { none } else { fail e }
+  }
+}
+
 // Fails if `send` fixed a later edition than this in any folder, whatever that's now called.
 fn CaseFolder.check_none_fixed_after(self, edition: Int) {
   fixed = io.list_names(@path).filter_map(name => {
-    if @status_of(name) is some(:fixed(number)) { (number, "{name}") } else { none }
+    found = @read_status(name) catch e {
+      // A status that isn't an ordinary file is only needed beside a later edition's record.
+      if not is_not_ordinary(e) { fail e }
+      if name == "draft" { return none }
+      record = try read_if_ordinary("{@path}/{name}/edition.json")
+      if decode(record, "{name}/edition.json").number > edition { fail e }
+      return none
+    }
+
+    if found is some(:fixed(number)) { (number, "{name}") } else { none }
   })
 
   if fixed.max() is some((number, name)) and number > edition { fail renamed_error(name, number) }
@@ -135,17 +155,23 @@ fn renamed_error(name: Str, edition: Int) -> error.Error {
 }
 
 // Finishes a `mark_sent` that was stopped after it had saved last-sent.json.
-fn CaseFolder.finish_sending(self, record: [u8]) {
+fn CaseFolder.finish_sending(self, record: [u8], purpose: Purpose) {
   // Without the sync, a power cut could keep the rename and lose last-sent.json.
   claim before CaseFolder.fix_draft(_, _) { io.sync returned _ }
-  claim never uses files except [files.read, io.sync, CaseFolder.fix_draft]
+  claim never uses files except [
+    files.read,
+    io.sync,
+    CaseFolder.set_aside_other_files,
+    CaseFolder.fix_draft,
+  ]
 
   // A draft that can't be read mustn't stop a build. If it's the sent one, `last_sent` fails.
-  drafted = io.read("{@path}/draft/edition.json") catch _ { return }
+  drafted = read_file("{@path}/draft/edition.json") catch _ { return }
   if drafted != record { return }
 
   number = decode(record, "last-sent.json").number
   if io.exists("{@path}/sent-{number}") { return }
+  if purpose is :building and not @can_mark_draft() { @set_aside_other_files() }
   @sync()
   @fix_draft(number)
   Messages.add("bundle: an earlier send fixed edition {number}, which is now in sent-{number}")
@@ -168,15 +194,29 @@ fn CaseFolder.restore_last_sent_record(self) {
   }
 
   if number == 0 { return }
-  record = io.read("{@path}/sent-{number}/edition.json")
+  record = read_file("{@path}/sent-{number}/edition.json")
   found = decode(record, "sent-{number}/edition.json").number
   if found != number { fail error.other("sent-{number} holds edition {found}") }
   io.save_new("{@path}/last-sent.json", record, wait: 0s)
 }
 
-fn read_if_there(path: Path) -> List<u8>? {
-  io.read(path) catch io.Error { reason: :missing | :not_folder, .. } { return none }
+// This refuses all but an ordinary file. A named pipe could keep a run waiting for ever.
+fn read_file(path: Path) -> List<u8> {
+  if io.stat_no_follow(path)?.kind == :link { fail io.error(path, :link) }
+  file_details.open_regular_file(path).read_all()
 }
+
+fn read_if_there(path: Path) -> List<u8>? {
+  read_file(path) catch io.Error { reason: :missing | :not_folder, .. } { return none }
+}
+
+fn read_if_ordinary(path: Path) -> List<u8>? {
+  read_if_there(path) catch e {
+    if is_not_ordinary(e) { none } else { fail e }
+  }
+}
+
+fn is_not_ordinary(failure: io.Error) -> Bool { failure.reason is :not_file | :is_folder | :link }
 
 fn decode(record: [u8], name: Str) -> Edition {
   edition = json.decode_saved<Edition>(record) catch e {
@@ -192,10 +232,11 @@ fn decode(record: [u8], name: Str) -> Edition {
 
 pub fn CaseFolder.has_draft(self) -> Bool { io.exists("{@path}/draft") }
 
-// The last build's conversions, or none if there's no draft.
+// The last build's conversions, or none if there's no draft. What isn't an ordinary file doesn't
+// count, since the build will set it aside.
 pub fn CaseFolder.kept(self) -> Kept? {
-  saved = read_if_there("{@path}/draft/kept-pages.json") else {
-    record = try read_if_there("{@path}/draft/edition.json")
+  saved = read_if_ordinary("{@path}/draft/kept-pages.json") else {
+    record = try read_if_ordinary("{@path}/draft/edition.json")
     return Kept.in_draft(decode(record, "draft/edition.json"))
   }
 
@@ -211,8 +252,8 @@ pub fn CaseFolder.ready_draft(self) -> Draft? {
     edition: decode(record, "draft/edition.json"),
     failures: @drafted_failures(),
     record,
-    printed: io.read("{@path}/draft/bundle.txt"),
-    filing_list: io.read("{@path}/draft/filing-list.txt"),
+    printed: read_file("{@path}/draft/bundle.txt"),
+    filing_list: read_file("{@path}/draft/filing-list.txt"),
   }
 }
 
@@ -269,8 +310,17 @@ pub fn CaseFolder.mark_sent(self, draft: Draft) {
     fail error.other("edition {number} needs the name sent-{number}, so rename what has it now")
   }
 
+  if not @can_mark_draft() {
+    fail error.other("draft/edition-status.txt isn't an ordinary file")
+  }
+
   io.save("{@path}/last-sent.json", draft.record)
   @fix_draft(number)
+}
+
+// An earlier version's draft has no status yet.
+fn CaseFolder.can_mark_draft(self) -> Bool {
+  io.stat_no_follow("{@path}/draft/edition-status.txt")?.kind is none | some(:file)
 }
 
 // Marks the draft as fixed, and gives it its name. last-sent.json has to have its record already.

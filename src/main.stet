@@ -75,7 +75,7 @@ claim before announce_sent(number) {
   (last CaseFolder.mark_sent(_, draft) returned _ and number == draft.edition.number)
     or (last CaseFolder.last_sent returned some(edition)
       and number == edition.number
-      and last io.read returned printed
+      and last case_folder.read_file returned printed
       and printed == typeset.print_bundle(edition.bundle).bytes)
 }
 
@@ -116,7 +116,7 @@ fn build(path: Path, options: Build) -> Answer {
   if time_left <= 0s { fail error.other("the deadline has already passed") }
   start = Clock.monotonic()
 
-  folder = case_folder.open(path)
+  folder = case_folder.open(path, :building)
   case = folder.read_case()
   sent = folder.last_sent()
   var outcomes = kept_outcomes(folder, case)
@@ -179,7 +179,7 @@ fn note_outcome(document: Document, outcome: Outcome) {
 }
 
 fn send(path: Path) -> Answer {
-  folder = case_folder.open(path)
+  folder = case_folder.open(path, :sending)
   case = folder.read_case()
   sent = folder.last_sent()
   draft = folder.ready_draft() else {
