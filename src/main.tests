@@ -1,9 +1,10 @@
 // These tests run the real main on a simulated machine.
+import file_details
 import io
 import json
 import server/scenarios {
   CommandResult, check_all_or_nothing, check_concurrent, main_host, read_file, remove_file,
-  run_command, write_file,
+  run_command, start_command, wait, write_file,
 }
 
 import ./appeal { Ending }
@@ -1619,6 +1620,85 @@ test "whatever fails, a draft is sent whole or not at all" with scenarios {
 
     // A build shows whether the edition is fixed. The files are compared once the send is finished.
     check_all_or_nothing("send case", reads: [build_command])
+  })
+}
+
+fn link(target: Path, at: Path) {
+  main_host().run_function(() => {
+    io.remove(at) catch _ { panic("it can be removed") }
+    file_details.make_symlink(target, at) catch _ { panic("it can be linked") }
+  })
+}
+
+// How the name that a run was given comes to mean Birch's folder, and where the two are afterwards.
+table Switch | argument: Str | alder_after: Str | birch_after: Str {
+  relink     | "current"     | "case"           | "birch"
+  rename     | "case"        | "archived"       | "case"
+}
+
+fn Switch.make(self) {
+  match self {
+    :relink => link("birch", "current")
+    :rename => {
+      move("case", "archived")
+      move("birch", "case")
+    }
+  }
+}
+
+// Alder's appeal is in case/, which `current` links to. Birch's has a draft that's ready to send.
+fn with_two_clients(scene: fn()) {
+  with_case(usual_case(""), () => {
+    write_file("birch/case.json", usual_case("").replace("Appeal", "Birch").replace("one", "two"))
+    expect run_command("build birch --deadline 10s").exit_code == 0
+    link("case", "current")
+    scene()
+  })
+}
+
+test "a build finishes in the folder that it began in, when its name is given to another"
+    with scenarios {
+  switch = each(Switch.all)
+  with_two_clients(() => {
+    record = text_of("birch/draft/edition.json")
+    building = start_command("build {switch.argument} --deadline 10s")
+    wait(1s)
+    switch.make()
+    expect building.wait_for_exit(10s) == 0
+    expect read_file(switch.birch_after + "/draft/edition.json") == record
+    expect read_file(switch.alder_after + "/draft/filing-list.txt") == building.stdout()
+  })
+}
+
+test "a build whose folder is gone says that it has moved" with scenarios {
+  with_two_clients(() => {
+    record = text_of("birch/draft/edition.json")
+    building = start_command(build_command)
+    wait(1s)
+
+    // A move to another disk is a copy and then a removal.
+    main_host().run_function(() => io.remove_tree("case") catch _ { panic("it can be removed") })
+    if each(true, false) { move("birch", "case") }
+    expect building.wait_for_exit(10s) == 2
+    expect building.stderr().ends_with("bundle: the appeal's folder has moved\n")
+    expect (read_file("case/draft/edition.json") else text_of("birch/draft/edition.json")) == record
+  })
+}
+
+test "case.json and a sent folder can be links to elsewhere in the case folder" with scenarios {
+  with_case("", () => {
+    list_documents("a z")
+    build_and_send()
+    list_documents("a c z")
+    move("case/case.json", "case/second.json")
+    write_file("case/old/notes.txt", "Posted on Monday.")
+    move("case/sent-1", "case/old/posted")
+    link("../second.json", "case/old/latest.json")
+    link(each("second.json", "./old/latest.json", "/here/case/second.json"), "case/case.json")
+    link("old/posted/", "case/sent-1")
+    if each(true, false) { remove_file("case/last-sent.json") }
+    expect run_command(build_command).stdout.ends_with("4A-4B  c (form)\n")
+    expect run_command("send case").exit_code == 0
   })
 }
 
