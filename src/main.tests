@@ -7,6 +7,7 @@ import server/scenarios {
   run_command, start_command, wait, write_file,
 }
 
+import sim
 import ./appeal { Ending }
 import ./history
 import ./reader { Sheet }
@@ -552,10 +553,10 @@ table OwnFile | file_name: Str {
 type Chore = save(Place, OwnFile) | build(is_ready: Bool) | send
 type Chores = List<Chore> where it.size <= 12
 
-// The name of everything in the case folder, at any depth.
-fn all_names() -> List<Text> {
+// The name of everything in a folder, at any depth.
+fn all_names(folder: Str = "case") -> List<Text> {
   entries = main_host().run_function(() => {
-    io.walk("case", _ => true) catch _ { panic("it can be listed") }
+    io.walk("./{folder}", _ => true) catch _ { panic("it can be listed") }
   })
 
   entries.map(entry => entry.name)
@@ -1682,6 +1683,66 @@ test "a build whose folder is gone says that it has moved" with scenarios {
     expect building.wait_for_exit(10s) == 2
     expect building.stderr().ends_with("bundle: the appeal's folder has moved\n")
     expect (read_file("case/draft/edition.json") else text_of("birch/draft/edition.json")) == record
+  })
+}
+
+// Between them, these make every kind of change that a run can.
+table Errand          | command: Str | options: Str {
+  build_and_set_aside | "build"      | " --deadline 1h"
+  send                | "send"       | ""
+  finish_stopped_send | "send"       | ""
+  restore_last_sent   | "send"       | ""
+}
+
+fn Errand.run(self, folder: Str) -> CommandResult { run_command("{@command} {folder}{@options}") }
+
+fn Errand.prepare(self, folder: Str, client: Str) {
+  write_file(folder + "/case.json", case_file(client, [document("a", client)]))
+  expect run_command("build {folder} --deadline 1h").exit_code == 0
+  match self {
+    :build_and_set_aside => write_file(folder + "/draft/notes.txt", client)
+    :send => {}
+    :finish_stopped_send =>
+      write_file(folder + "/last-sent.json", text_of(folder + "/draft/edition.json"))
+    :restore_last_sent => {
+      expect run_command("send {folder}").exit_code == 0
+      remove_file(folder + "/last-sent.json")
+    }
+  }
+}
+
+fn contents(folder: Str) -> List<(Text, Text?)> {
+  all_names(folder).map(name => (copy name, read_file(folder + "/" + name)))
+}
+
+test "whenever a run's folder loses its name, the run ends as usual, and the other is untouched"
+    with scenarios {
+  set_time_limit(120s)
+  (errand, switch, operation) = (each(Errand.all), each(Switch.all), each(1..=120))
+  with_case("", () => {
+    for (folder, client) in [("case", "Alder"), ("undisturbed", "Alder"), ("birch", "Birch")] {
+      errand.prepare(folder, client)
+    }
+
+    link("case", "current")
+    (alder_before, birch_before) = (contents("case"), contents("birch"))
+    usual = errand.run("undisturbed")
+    (result, switched) = sim.pause_at_file_operation(
+      operation,
+      1m,
+      () => errand.run(switch.argument),
+      _ => switch.make(),
+    )
+
+    if operation == 120 { expect switched is none }  // So no operation was left out.
+    if switched is none { return }
+    if operation <= 2 {
+      // The run hadn't opened its folder yet, so it began in Birch's.
+      expect result.exit_code == 0 and contents(switch.alder_after) == alder_before
+    } else {
+      expect contents(switch.birch_after) == birch_before
+      expect result == usual and contents(switch.alder_after) == contents("undisturbed")
+    }
   })
 }
 
