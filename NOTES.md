@@ -20,6 +20,7 @@ None.
 14. A case number never moves a line to another page, or changes a page's number.
 15. A document's line that fits is filed with every word where it stood.
 16. What a build saves, and when, never depends on whether its output is being read.
+17. A run never changes another appeal's folder.
 
 ## Other rules
 - "Sent" means that `send` was run. The program reaches no tribunal: a person runs `send`, and then files what it names.
@@ -39,7 +40,7 @@ None.
 - Conversions are kept in draft/, so deleting that loses them. Kept pages that are damaged or altered are converted again, all of them if their file can't be read, and never stop a build.
 - A build that isn't ready, or has nothing new, replaces the draft with nothing-to-file.txt and kept-pages.json, and `send` then refuses. One that stops on a mistake in case.json leaves the draft alone.
 - A build overwrites draft/'s bundle.txt, filing-list.txt, edition.json, failures.json, edition-status.txt, kept-pages.json and nothing-to-file.txt. Just before that, it moves anything else in draft/ to a new set-aside-N/, and says so.
-- A link isn't an ordinary file, but case.json or a sent folder may be a link to elsewhere in the case folder.
+- A link isn't an ordinary file, but case.json or a sent folder may be a link to elsewhere in the case folder. An absolute one has to begin with that folder's real path, with no links in it.
 - A run needs case.json, last-sent.json and the last sent edition.json to be ordinary files. `send` needs the same of the draft's files, but for kept-pages.json and nothing-to-file.txt, and of the fixed bundle.txt if it's run again. Another folder's edition-status.txt is only needed if that folder has a later edition than the last known to be sent.
 - A citation past a document's last page makes the bundle not ready. One of an unknown id is a mistake in case.json, and so is a brace in the argument that isn't part of a citation, or a control character other than a line break (LF or CR LF).
 - Titles, the argument and any line of a document that doesn't fit are wrapped at 72 columns, and their runs of spaces become one. A no-break space prints as an ordinary one, and a wide character takes two columns. Blank lines at the end of a paragraph or an item are dropped. A word or a reference is never split, so a longer word overhangs.

@@ -42,6 +42,9 @@ case folder, by the edition-status.txt that `send` leaves in it. **That has a li
 is missing, a folder that was moved elsewhere, or was fixed by an earlier version and then renamed, can
 go unnoticed, and its pages can be renumbered.
 
+A run finishes in the folder that it began in, even if that's renamed meanwhile, or FOLDER is a link that's
+pointed elsewhere. If a build's folder is gone when it comes to save, it exits with 2 and says that it has moved.
+
 No run waits on a named pipe, or on anything else that's in place of one of the program's own files. If
 it's in draft/, a build sets it aside and goes on. Otherwise a run that needs the file exits with 2, and names it.
 
@@ -153,8 +156,8 @@ The case number:
 
 Output:
 
-- The work of `build` and `send` makes no call that prints, apart from library calls that only do so
-  after a wait, and are told not to wait. That Stet's runtime prints nothing meanwhile is only tested.
+- The work of `build` and `send` makes no call that prints, apart from taking the folder's lock, which
+  only would after a wait, and is told not to wait. That Stet's runtime prints nothing meanwhile is only tested.
 
 Kept conversions:
 
@@ -196,6 +199,7 @@ its filing-list.txt isn't read again, and its bundle.txt only by another `send`.
 - Noticing that the last sent edition has been renamed, moved or edited, and that a kill, a power cut,
   a failing disk or a second run leaves each draft and edition whole.
 - Setting your own files aside. One that's saved in draft/ while a build is writing there is still lost.
+- That a run stays in its own folder, when another takes its name before any of its file operations.
 - What each command does with a pipe, a folder or a link in place of each file.
 - The warning that a sent gap sheet no longer has its document's name, and the index's "Now called".
 - Size. With 2,000 documents and 20,000 full pages, a build takes about 2 s beyond the converters' time.

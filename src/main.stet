@@ -75,15 +75,16 @@ claim before announce_sent(number) {
   (last CaseFolder.mark_sent(_, draft) returned _ and number == draft.edition.number)
     or (last CaseFolder.last_sent returned some(edition)
       and number == edition.number
-      and last case_folder.read_file returned printed
+      and last io.Folder.read returned printed
       and printed == typeset.print_bundle(edition.bundle).bytes)
 }
 
 // Nothing else changes the folder. Which paths these write to is only tested.
 claim never uses files except [
   files.read,
-  io.lock,
-  io.sync,
+  io.Folder.open_to_edit,
+  io.Folder.lock,
+  io.Folder.sync,
   CaseFolder.replace_draft,
   CaseFolder.mark_sent,
   CaseFolder.finish_sending,
@@ -215,9 +216,9 @@ fn announce_sent(edition: Int) -> Answer {
 }
 
 fn run(command: Command) -> Answer {
-  // Any print can wait for its reader. Log covers all of standard error, and these two only log if
-  // they wait, which they're told not to.
-  claim never uses Log except [io.lock, io.save_new]
+  // Any print can wait for its reader. Log covers all of standard error, and a lock only logs if
+  // it waits, which the case folder's doesn't.
+  claim never uses Log except [io.Folder.lock]
   claim never uses Stdout
 
   match command {

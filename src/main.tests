@@ -1718,7 +1718,7 @@ fn contents(folder: Str) -> List<(Text, Text?)> {
 test "whenever a run's folder loses its name, the run ends as usual, and the other is untouched"
     with scenarios {
   set_time_limit(120s)
-  (errand, switch, operation) = (each(Errand.all), each(Switch.all), each(1..=120))
+  (errand, switch, operation) = (each(Errand.all), each(Switch.all), each(1..=200))
   with_case("", () => {
     for (folder, client) in [("case", "Alder"), ("undisturbed", "Alder"), ("birch", "Birch")] {
       errand.prepare(folder, client)
@@ -1734,7 +1734,7 @@ test "whenever a run's folder loses its name, the run ends as usual, and the oth
       _ => switch.make(),
     )
 
-    if operation == 120 { expect switched is none }  // So no operation was left out.
+    if operation == 200 { expect switched is none }  // So no operation was left out.
     if switched is none { return }
     if operation <= 2 {
       // The run hadn't opened its folder yet, so it began in Birch's.

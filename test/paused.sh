@@ -46,7 +46,9 @@ run_paused_until 'test -e case/draft && "$PROGRAM" send case' \
 run_paused_until 'sleep 1 && "$PROGRAM" build case --deadline 1m --attempt-limit 1ms' send case
 expect_text 'Edition 1 is fixed.'
 
-# A build has more to say of a damaged draft, a caseworker's file and a send that was stopped.
+# A build has more to say of a damaged draft, a caseworker's file and a send that was stopped. And
+# Stet's runtime would speak up if it followed a link out of the folder.
+ln -s .. case/outside
 echo damaged > case/draft/kept-pages.json
 echo mine > case/draft/notes.txt
 run_paused_until 'grep -q by_id case/draft/kept-pages.json' \

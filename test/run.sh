@@ -58,6 +58,21 @@ expect_text err 'has to be named sent-2 again'
 mv "$posted" case/sent-2
 expect_exit 0 "$PROGRAM" build case --deadline 1m
 
+# A build stays in its folder when a link to it is pointed elsewhere, or another takes its name.
+for switch in 'ln -sfn birch current' 'mv alder archived && mv birch alder'; do
+  rm -rf alder birch archived
+  mkdir alder birch
+  cp "$example" alder/
+  echo 'Birch' > birch/case.json
+  ln -sfn alder current
+  "$PROGRAM" build current --deadline 1m --attempt-limit 4s > out 2> err &
+  sleep 2
+  eval "$switch"
+  wait $!
+  test "$(ls current)" = case.json
+  diff out */draft/filing-list.txt
+done
+
 expect_exit 2 "$PROGRAM" build missing --deadline 1s
 expect_text err 'no such file or folder'
 
