@@ -1,5 +1,6 @@
 #!/bin/sh
-# Runs builds from inside draft/, which a build can't replace while the shell is there.
+# Runs builds from each place where a shell might be. From draft/ or below it, a build is refused at
+# once. From anywhere else, it works.
 set -eu
 
 top=$PWD
@@ -36,4 +37,36 @@ mkdir alder
 sed 's/"seconds": 0\.[0-9]/"seconds": 0/' "$(dirname "$0")/../example/case.json" > alder/case.json
 expect_built . alder
 
-expect_refused alder/draft "$top/alder"
+ln -s alder current
+ln -s alder/draft shortcut
+mkdir -p 'alder/draft/my letters/old'
+
+for from in alder/draft 'alder/draft/my letters/old' current/draft shortcut; do
+  for appeal in "$top/alder" "$top/current/"; do
+    expect_refused "$from" "$appeal"
+  done
+done
+
+expect_refused alder/draft ..
+expect_refused 'alder/draft/my letters' ../..
+
+for from in alder alder/draft-copy alder/set-aside-1 alder/old/draft birch/draft draft /; do
+  mkdir -p $from
+  expect_built $from "$top/current"
+done
+
+expect_built alder .
+
+# A shell that was in draft/ during someone else's build is in a folder that no longer exists.
+what='a build from a removed folder'
+(
+  cd alder/draft
+  (cd "$top" && expect_built . alder)
+  "$PROGRAM" build "$top/alder" --deadline 1h --attempt-limit 1ms
+) > out 2> err || fail "it didn't build"
+
+# Not even a send that was stopped is finished by a build that's refused. Another send can do that.
+cp alder/draft/edition.json alder/last-sent.json
+expect_refused alder/draft ..
+(cd alder/draft && "$PROGRAM" send ..) > out 2> err || fail "send didn't work there"
+expect_built alder/sent-1 ..
