@@ -25,7 +25,8 @@ essential, makes the bundle not ready. Without that option there's no limit.
 
 Each build replaces draft/, and moves any files of your own from there to set-aside-1/, set-aside-2/
 and so on. It keeps the finished conversions in draft/, even if the bundle isn't ready, so the next
-build only converts what's new, edited or still missing.
+build only converts what's new, edited or still missing. Run it from outside draft/: from there, or
+any folder below it, it exits with 2 at once.
 
 **A run prints nothing until its work is done,** not even how each conversion went. So a paused
 terminal or a pager can't hold up the converters or the draft.
@@ -200,6 +201,7 @@ its filing-list.txt isn't read again, and its bundle.txt only by another `send`.
   a failing disk or a second run leaves each draft and edition whole.
 - Setting your own files aside. One that's saved in draft/ while a build is writing there is still lost.
 - That a run stays in its own folder, when another takes its name before any of its file operations.
+- That a build is refused from inside draft/, and works from anywhere else.
 - What each command does with a pipe, a folder or a link in place of each file.
 - The warning that a sent gap sheet no longer has its document's name, and the index's "Now called".
 - Size. With 2,000 documents and 20,000 full pages, a build takes about 2 s beyond the converters' time.

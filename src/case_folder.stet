@@ -45,6 +45,10 @@ pub type Purpose = building | sending
 pub fn open(path: Path, purpose: Purpose) -> CaseFolder {
   real_path = io.real_path("{path}/")
   top = io.Folder.open_to_edit(path)
+  if purpose is :building and is_working_in("{real_path}/draft") {
+    fail error.other("a build replaces draft/, so run it from outside draft/")
+  }
+
   lock = top.lock(wait: 0s) catch io.Error { reason: :busy, .. } {
     fail error.other("another run is busy with this appeal")
   }
@@ -56,6 +60,12 @@ pub fn open(path: Path, purpose: Purpose) -> CaseFolder {
   }
 
   folder
+}
+
+// A working folder that has been removed, or can't be looked up, mustn't stop a build.
+fn is_working_in(real_path: Str) -> Bool {
+  working = io.real_path(".") catch _ { return false }
+  "{working}/".starts_with("{real_path}/")
 }
 
 pub fn CaseFolder.read_case(self) -> Case {
