@@ -25,8 +25,8 @@ essential, makes the bundle not ready. Without that option there's no limit.
 
 Each build replaces draft/, and moves any files of your own from there to set-aside-1/, set-aside-2/
 and so on. It keeps the finished conversions in draft/, even if the bundle isn't ready, so the next
-build only converts what's new, edited or still missing. Run it from outside draft/: from there, or
-any folder below it, it exits with 2 at once.
+build only converts what's new, edited or still missing. Run it from outside draft/. From draft/ or
+any folder below it, a build exits with 2 at once.
 
 **A run prints nothing until its work is done,** not even how each conversion went. So a paused
 terminal or a pager can't hold up the converters or the draft.

@@ -220,6 +220,7 @@ fn run(command: Command) -> Answer {
   // it waits, which the case folder's doesn't.
   claim never uses Log except [io.Folder.lock]
   claim never uses Stdout
+  claim before io.Folder.lock(_, wait, _) { wait == 0s }
 
   match command {
     :build(folder, options) => build(folder.path(), options)
@@ -232,6 +233,9 @@ fn print_messages() {
 }
 
 fn main() -> u8 {
+  // Printing can't turn a run that failed, or a bundle that isn't ready, into a success.
+  claim if result == 0 and run called { last run returned answer and answer.exit_code == 0 }
+
   options = cli.read<Options>("bundle") catch e { return cli.report(e) }
   answer = run(options.command) catch e {
     print_messages()
