@@ -1,0 +1,48 @@
+// Case files for the tests to write. These types are apart from the program's, so that they can
+// hold a mistake, and so that a change to the format is noticed. A none is left out of the JSON.
+import json { Json }
+
+pub data CaseFile {
+  title: Text = "Appeal",
+  case_number: Text? = none,
+  lines_per_page: Int? = none,
+  argument: List<Text>,
+  documents: List<Document>,
+}
+
+pub CaseFile is Json
+
+pub data Document {
+  id: Text,
+  title: Text,
+  kind: Text,
+  date: Text? = none,
+  essential: Bool,
+  text: List<Text>,
+  stand_in: Script,
+  replaces: Text? = none,
+  withdrawn: Bool? = none,
+}
+
+pub data Script { seconds: F64? = none, crashes: Int? = none, ending: Text? = none }
+
+pub const converts = Script {}
+pub const rejects = Script { ending: "rejects" }
+
+pub fn case_file(paragraph: Str, documents: [Document]) -> CaseFile {
+  CaseFile { argument: [paragraph], documents }
+}
+
+// Each item of `text` begins a page. The title is the id, unless another is given.
+pub fn document(
+  id: Str,
+  text: [Text],
+  essential: Bool = false,
+  stand_in: Script = converts,
+  title: Str? = none,
+  kind: Str = "form",
+) -> Document {
+  Document { id, title: title else id, kind, essential, text, stand_in }
+}
+
+pub fn Document.replacing(self, id: Str) -> Document { Document { ..self, replaces: id } }

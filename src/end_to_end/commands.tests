@@ -1,0 +1,39 @@
+// Runs the real main on a simulated machine, where the appeal is in case/.
+import json
+import server/scenarios { CommandResult, read_file, run_command, write_file }
+import ../main
+import ./case_files { CaseFile }
+
+pub const build_command = "build case --deadline 10s"
+
+// The scene writes its own case file.
+pub fn with_empty_disk(scene: fn()) { scenarios.run(main.main, autostart: false, scene) }
+
+pub fn write_case(case: CaseFile) { write_file("case/case.json", json.encode(case)) }
+
+pub fn text_of(path: Str) -> Text { read_file(path) else panic("there's no such file") }
+
+// Builds this case file and returns the report, which draft/ has to hold too.
+pub fn report_on(case: CaseFile, exit_code: Int = 0, options: Str = "--deadline 10s") -> Text {
+  write_case(case)
+  result = run_command("build case {options}")
+  name = if result.stdout.contains("\nREADY: ") { "filing-list.txt" } else { "nothing-to-file.txt" }
+  expect result.exit_code == exit_code and read_file("case/draft/" + name) == result.stdout
+  result.stdout
+}
+
+pub fn fixed(edition: Int) -> CommandResult {
+  CommandResult {
+    stdout: "Edition {edition} is fixed. From sent-{edition}/bundle.txt, "
+      + "file the pages that filing-list.txt names.\n"
+      + "The rest of sent-{edition} is private. Leave that folder where it is.\n",
+  }
+}
+
+pub fn not_sent(message: Str) -> CommandResult {
+  CommandResult { exit_code: 1, stderr: "bundle: not sent: {message}\n" }
+}
+
+pub fn trouble(message: Str) -> CommandResult {
+  CommandResult { exit_code: 2, stderr: "bundle: {message}\n" }
+}

@@ -1,0 +1,1 @@
+Edition 1 is unsent.
