@@ -1,0 +1,114 @@
+// Reads draft/, and replaces it in one step.
+part of case_folder
+
+pub fn CaseFolder.has_draft(self) -> Bool { @top.exists("draft") }
+
+// The last build's conversions, or none if there's no draft. What isn't an ordinary file doesn't
+// count, since the build will set it aside.
+pub fn CaseFolder.kept(self) -> Kept? {
+  saved = @read_if_ordinary("draft/kept-pages.json") else {
+    record = try @read_if_ordinary("draft/edition.json")
+    return Kept.in_draft(decode(record, "draft/edition.json"))
+  }
+
+  json.decode_saved<Kept>(saved) catch e {
+    fail error.other("draft/kept-pages.json is damaged: {e}")
+  }
+}
+
+// Returns none if there's no draft, or if it has no bundle to file.
+pub fn CaseFolder.ready_draft(self) -> Draft? {
+  record = try @read_if_there("draft/edition.json")
+  Draft {
+    edition: decode(record, "draft/edition.json"),
+    failures: @drafted_failures(),
+    record,
+    printed: @top.read("draft/bundle.txt"),
+    filing_list: @top.read("draft/filing-list.txt"),
+  }
+}
+
+// Earlier versions wrote no failures.json, and a draft without gaps doesn't need it.
+fn CaseFolder.drafted_failures(self) -> Failures {
+  saved = @read_if_there("draft/failures.json") else return Failures {}
+  json.decode_saved<Failures>(saved) catch e {
+    fail error.other("draft/failures.json is damaged: {e}")
+  }
+}
+
+pub fn CaseFolder.save_ready(
+  self,
+  edition: Edition,
+  failures: Failures,
+  filing_list: Str,
+  kept: Kept?,
+) {
+  bundle = typeset.print_bundle(edition.bundle)
+  record = json.encode(edition)
+  reasons = json.encode(failures)
+  unsent = Status.unsent(edition.number).line()
+  pages = kept.map(conversions => json.encode(conversions))
+  var files: List<(DraftFile, Str)> = [
+    (:bundle, bundle),
+    (:filing_list, filing_list),
+    (:record, record),
+    (:failures, reasons),
+    (:status, unsent),
+  ]
+  if pages is some(text) { files.push((:kept, text)) }
+  @replace_draft(files)
+}
+
+// This takes away any earlier draft's bundle, so that nobody files it by mistake. Its
+// conversions are replaced in the same step, so no interruption can lose them.
+pub fn CaseFolder.save_explanation(self, explanation: Str, kept: Kept) {
+  pages = json.encode(kept)
+  @replace_draft([(:explanation, explanation), (:kept, pages)])
+}
+
+fn CaseFolder.replace_draft(self, files: [(DraftFile, Str)]) {
+  claim never uses files except [
+    files.read,
+    CaseFolder.set_aside_other_files,
+    file_trees.save_tree_in_with,
+    file_trees.TreeWriter.add_file,
+  ]
+
+  @set_aside_other_files()
+  options = system.TreeOptions {
+    max_total_bytes: Size.largest(),
+    mode: 0o666,
+    replace_target: true,
+  }
+
+  file_trees.save_tree_in_with(@top, "draft", options, (edit tree) => {
+    for (file, text) in files { tree.add_file(file.file_name, fill: add => add(text)) }
+  }) catch e {
+    // A move to another disk removes the folder that's open.
+    if @has_moved() { fail error.other("the appeal's folder has moved") }
+    fail e
+  }
+}
+
+// Replacing draft/ deletes all that's in it, so whatever a person put there is moved out first.
+// Refusing to build would be worse, since an editor's lock file could then cost the deadline.
+fn CaseFolder.set_aside_other_files(self) {
+  claim never uses files except [files.read, io.Folder.make_folders, io.Folder.rename_new]
+
+  if @top.stat("draft")?.kind != :folder { return }
+  others = @top.list("draft").filter(entry => not is_draft_file(entry))
+  if others.is_empty() { return }
+
+  var number = 1
+  while @top.exists("set-aside-{number}") { number += 1 }
+  aside = "set-aside-{number}"
+  @top.make_folders(aside)
+  for entry in others {
+    @top.rename_new("draft/{entry.name}", "{aside}/{entry.name}")
+    Messages.add("bundle: moved draft/{entry.name} to {aside}/, since a build replaces draft/")
+  }
+}
+
+fn is_draft_file(entry: io.Entry) -> Bool {
+  entry.stat.kind is :file and DraftFile.all.any(file => file.file_name == entry.name)
+}

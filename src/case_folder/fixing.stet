@@ -1,0 +1,74 @@
+// Turns the draft into a sent folder, in steps that a later run can finish.
+part of case_folder
+
+// The edition is fixed as soon as last-sent.json has it. If the rename is lost, `open` makes it.
+pub fn CaseFolder.mark_sent(self, draft: Draft) {
+  // So there's never a sent folder that could be moved away unnoticed.
+  claim before CaseFolder.fix_draft(_, _) {
+    last io.Folder.save(_, _, saved, _, _) returned _ and saved == draft.record
+  }
+
+  claim if succeeds { io.Folder.rename_new returned _ }
+  claim never uses files except [files.read, io.Folder.save, CaseFolder.fix_draft]
+
+  number = draft.edition.number
+  if @top.exists("sent-{number}") {
+    fail error.other("edition {number} needs the name sent-{number}, so rename what has it now")
+  }
+
+  if not @can_mark_draft() {
+    fail error.other("draft/edition-status.txt isn't an ordinary file")
+  }
+
+  @top.save("last-sent.json", draft.record)
+  @fix_draft(number)
+}
+
+// Finishes a `mark_sent` that was stopped after it had saved last-sent.json.
+fn CaseFolder.finish_sending(self, record: [u8], purpose: Purpose) {
+  // Without the sync, a power cut could keep the rename and lose last-sent.json.
+  claim before CaseFolder.fix_draft(_, _) { io.Folder.sync returned _ }
+  claim never uses files except [
+    files.read,
+    io.Folder.sync,
+    CaseFolder.set_aside_other_files,
+    CaseFolder.fix_draft,
+  ]
+
+  // A draft that can't be read mustn't stop a build. If it's the sent one, `last_sent` fails.
+  drafted = @top.read("draft/edition.json") catch _ { return }
+  if drafted != record { return }
+
+  number = decode(record, "last-sent.json").number
+  if @top.exists("sent-{number}") { return }
+  if purpose is :building and not @can_mark_draft() { @set_aside_other_files() }
+  @sync()
+  @fix_draft(number)
+  Messages.add("bundle: an earlier send fixed edition {number}, which is now in sent-{number}")
+}
+
+// An earlier version's draft has no status yet.
+fn CaseFolder.can_mark_draft(self) -> Bool {
+  @top.stat("draft/edition-status.txt")?.kind is none | some(:file)
+}
+
+// Marks the draft as fixed, and gives it its name. last-sent.json has to have its record already.
+fn CaseFolder.fix_draft(self, number: Int) {
+  // So there's never a sent folder that could be renamed unnoticed.
+  claim before io.Folder.rename_new(_, _, _, _, _) {
+    last io.Folder.save(_, _, saved, _, _) returned _ and saved == Status.fixed(number).line().bytes
+  }
+
+  claim if succeeds { io.Folder.rename_new returned _ }
+  claim never uses files except [io.Folder.save, io.Folder.rename_new]
+
+  @top.save("draft/edition-status.txt", Status.fixed(number).line())
+  @top.rename_new("draft", "sent-{number}")
+}
+
+// Makes a rename last, if an earlier run was stopped before it could.
+pub fn CaseFolder.sync(self) {
+  claim if succeeds { io.Folder.sync returned _ }
+
+  @top.sync()
+}
