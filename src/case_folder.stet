@@ -6,7 +6,7 @@ import error
 import file_details
 import file_trees
 import io
-import json
+import json { Json }
 import system
 import ./appeal { Case }
 import ./conversion { Failures }

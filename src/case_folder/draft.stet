@@ -6,34 +6,30 @@ pub fn CaseFolder.has_draft(self) -> Bool { @top.exists("draft") }
 // The last build's conversions, or none if there's no draft. What isn't an ordinary file doesn't
 // count, since the build will set it aside.
 pub fn CaseFolder.kept(self) -> Kept? {
-  saved = @read_if_ordinary("draft/kept-pages.json") else {
-    record = try @read_if_ordinary("draft/edition.json")
-    return Kept.in_draft(decode(record, "draft/edition.json"))
+  saved = @read_if_ordinary(in_draft(:kept)) else {
+    record = try @read_if_ordinary(in_draft(:record))
+    return Kept.in_draft(decode_edition(record, in_draft(:record)))
   }
 
-  json.decode_saved<Kept>(saved) catch e {
-    fail error.other("draft/kept-pages.json is damaged: {e}")
-  }
+  decode<Kept>(saved, in_draft(:kept))
 }
 
 // Returns none if there's no draft, or if it has no bundle to file.
 pub fn CaseFolder.ready_draft(self) -> Draft? {
-  record = try @read_if_there("draft/edition.json")
+  record = try @read_if_there(in_draft(:record))
   Draft {
-    edition: decode(record, "draft/edition.json"),
+    edition: decode_edition(record, in_draft(:record)),
     failures: @drafted_failures(),
     record,
-    printed: @top.read("draft/bundle.txt"),
-    filing_list: @top.read("draft/filing-list.txt"),
+    printed: @top.read(in_draft(:bundle)),
+    filing_list: @top.read(in_draft(:filing_list)),
   }
 }
 
 // Earlier versions wrote no failures.json, and a draft without gaps doesn't need it.
 fn CaseFolder.drafted_failures(self) -> Failures {
-  saved = @read_if_there("draft/failures.json") else return Failures {}
-  json.decode_saved<Failures>(saved) catch e {
-    fail error.other("draft/failures.json is damaged: {e}")
-  }
+  saved = @read_if_there(in_draft(:failures)) else return Failures {}
+  decode<Failures>(saved, in_draft(:failures))
 }
 
 pub fn CaseFolder.save_ready(

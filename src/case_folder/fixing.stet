@@ -20,7 +20,7 @@ pub fn CaseFolder.mark_sent(self, draft: Draft) {
     fail error.other("draft/edition-status.txt isn't an ordinary file")
   }
 
-  @top.save("last-sent.json", draft.record)
+  @top.save(last_sent_name, draft.record)
   @fix_draft(number)
 }
 
@@ -36,10 +36,10 @@ fn CaseFolder.finish_sending(self, record: [u8], purpose: Purpose) {
   ]
 
   // A draft that can't be read mustn't stop a build. If it's the sent one, `last_sent` fails.
-  drafted = @top.read("draft/edition.json") catch _ { return }
+  drafted = @top.read(in_draft(:record)) catch _ { return }
   if drafted != record { return }
 
-  number = decode(record, "last-sent.json").number
+  number = decode_edition(record, last_sent_name).number
   if @top.exists("sent-{number}") { return }
   if purpose is :building and not @can_mark_draft() { @set_aside_other_files() }
   @sync()
@@ -49,7 +49,7 @@ fn CaseFolder.finish_sending(self, record: [u8], purpose: Purpose) {
 
 // An earlier version's draft has no status yet.
 fn CaseFolder.can_mark_draft(self) -> Bool {
-  @top.stat("draft/edition-status.txt")?.kind is none | some(:file)
+  @top.stat(in_draft(:status))?.kind is none | some(:file)
 }
 
 // Marks the draft as fixed, and gives it its name. last-sent.json has to have its record already.
@@ -62,7 +62,7 @@ fn CaseFolder.fix_draft(self, number: Int) {
   claim if succeeds { io.Folder.rename_new returned _ }
   claim never uses files except [io.Folder.save, io.Folder.rename_new]
 
-  @top.save("draft/edition-status.txt", Status.fixed(number).line())
+  @top.save(in_draft(:status), Status.fixed(number).line())
   @top.rename_new("draft", "sent-{number}")
 }
 

@@ -7,9 +7,9 @@ pub fn CaseFolder.last_sent(self) -> Edition? {
   claim if succeeds and result is some(last) { last.is_sound() }
 
   record = try @last_sent_record()
-  edition = decode(record, "last-sent.json")
+  edition = decode_edition(record, last_sent_name)
   number = edition.number
-  filed = @read_if_there("{@follow_links("sent-{number}")}/edition.json") else fail error.other(
+  filed = @read_if_there(@locate("sent-{number}", :record)) else fail error.other(
     "edition {number} has been sent, but sent-{number}/edition.json is missing, so put it back"
   )
 
@@ -28,13 +28,12 @@ pub fn CaseFolder.last_sent(self) -> Edition? {
 // Fails unless a sent edition's bundle.txt still has the pages that were fixed.
 pub fn CaseFolder.check_sent_bundle(self, edition: Edition) {
   number = edition.number
-  if @top.read("{@follow_links("sent-{number}")}/bundle.txt")
-      != typeset.print_bundle(edition.bundle).bytes {
+  if @top.read(@locate("sent-{number}", :bundle)) != typeset.print_bundle(edition.bundle).bytes {
     fail error.other("sent-{number}/bundle.txt has changed since it was fixed, so put it back")
   }
 }
 
-fn CaseFolder.last_sent_record(self) -> List<u8>? { @read_if_there("last-sent.json") }
+fn CaseFolder.last_sent_record(self) -> List<u8>? { @read_if_there(last_sent_name) }
 
 // A copy of an unsent draft only counts under the very name that `send` would have given it.
 fn CaseFolder.last_folder_number(self) -> Int? {
@@ -64,7 +63,7 @@ fn folder_number(name: Str) -> Int? { (try name.strip_prefix("sent-")).parse_dig
 // Returns none for anything but an edition's folder, and for one that an earlier version made.
 // What this account can't read isn't one of its editions, and nor is a link out of the folder.
 fn CaseFolder.read_status(self, name: Str) -> Status? {
-  line = @read_if_there("{@follow_links(name)}/edition-status.txt") catch e {
+  line = @read_if_there(@locate(name, :status)) catch e {
     if e.reason is :denied | :invalid { return none }
     fail e
   }
@@ -86,8 +85,8 @@ fn CaseFolder.check_none_fixed_after(self, edition: Int) {
       // A status that isn't an ordinary file is only needed beside a later edition's record.
       if not is_not_ordinary(e) { fail e }
       if name == "draft" { return none }
-      record = try @read_if_ordinary("{@follow_links(name)}/edition.json")
-      if decode(record, "{name}/edition.json").number > edition { fail e }
+      record = try @read_if_ordinary(@locate(name, :record))
+      if recorded_number(record, name) > edition { fail e }
       return none
     }
 
@@ -95,6 +94,10 @@ fn CaseFolder.check_none_fixed_after(self, edition: Int) {
   })
 
   if fixed.max() is some((number, name)) and number > edition { fail renamed_error(name, number) }
+}
+
+fn recorded_number(record: [u8], folder: Str) -> Int {
+  decode_edition(record, DraftFile.record.path_in(folder)).number
 }
 
 fn renamed_error(name: Str, edition: Int) -> error.Error {
@@ -112,14 +115,14 @@ fn CaseFolder.restore_last_sent_record(self) {
   for name in @top.list_names() {
     if not name.starts_with("sent-") or folder_number(name) is not none { continue }
     if @status_of(name) is not none { continue }
-    record = @read_if_there("{@follow_links(name)}/edition.json") else continue
-    renamed = decode(record, "{name}/edition.json").number
+    record = @read_if_there(@locate(name, :record)) else continue
+    renamed = recorded_number(record, name)
     if renamed > number { fail renamed_error(name, renamed) }
   }
 
   if number == 0 { return }
-  record = @top.read("{@follow_links("sent-{number}")}/edition.json")
-  found = decode(record, "sent-{number}/edition.json").number
+  record = @top.read(@locate("sent-{number}", :record))
+  found = recorded_number(record, "sent-{number}")
   if found != number { fail error.other("sent-{number} holds edition {found}") }
-  @top.save_new("last-sent.json", record)
+  @top.save_new(last_sent_name, record)
 }
