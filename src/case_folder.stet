@@ -14,6 +14,7 @@ import ./keeping { Kept }
 import ./messages { Messages }
 import ./planning { Edition }
 import ./sending { Draft }
+import ./sent_folders { Entry, StatusFile }
 import ./status { Status }
 import ./typeset
 

@@ -1,4 +1,5 @@
-// Works out what has been sent, from last-sent.json and the folders beside it.
+// Works out what has been sent, from last-sent.json and the folders beside it. What each of those
+// counts as is decided in sent_folders.stet.
 part of case_folder
 
 // A record that can't be read is a failure. Taking it for "never sent" would renumber the bundle.
@@ -17,11 +18,13 @@ pub fn CaseFolder.last_sent(self) -> Edition? {
     fail error.other("sent-{number}/edition.json and last-sent.json differ")
   }
 
-  if @last_folder_number() is some(last) and last > number {
-    fail error.other("there's a sent-{last}, but last-sent.json has edition {number}")
+  entries = @survey()
+  last_named = last_edition(entries, entry => entry.edition_by_name())
+  if last_named > number {
+    fail error.other("there's a sent-{last_named}, but last-sent.json has edition {number}")
   }
 
-  @check_none_fixed_after(number)
+  @check_none_fixed_after(number, entries)
   edition
 }
 
@@ -35,65 +38,63 @@ pub fn CaseFolder.check_sent_bundle(self, edition: Edition) {
 
 fn CaseFolder.last_sent_record(self) -> List<u8>? { @read_if_there(last_sent_name) }
 
-// A copy of an unsent draft only counts under the very name that `send` would have given it.
-fn CaseFolder.last_folder_number(self) -> Int? {
-  numbers = @top.list_names().filter_map(name => {
-    number = try folder_number(name)
-    if @status_of(name) is some(:unsent(edition)) and name != "sent-{edition}" { return none }
-    number
-  })
+// Earlier versions of this program kept no last-sent.json, and someone may have deleted it.
+fn CaseFolder.restore_last_sent_record(self) {
+  claim never uses files except [files.read, io.Folder.save_new]
 
-  numbers.max()
+  entries = @survey()
+  @check_none_fixed_after(last_edition(entries, entry => entry.edition_in_place()), entries)
+  number = last_edition(entries, entry => entry.edition_by_name())
+  @check_none_renamed_after(number, entries)
+  if number == 0 { return }
+
+  record = @top.read(@locate("sent-{number}", :record))
+  found = recorded_number(record, "sent-{number}")
+  if found != number { fail error.other("sent-{number} holds edition {found}") }
+  @top.save_new(last_sent_name, record)
 }
 
-// The last sent-N whose status, if it has one, agrees that it's the fixed edition N.
-fn CaseFolder.last_rightly_named(self) -> Int? {
-  numbers = @top.list_names().filter_map(name => {
-    number = try folder_number(name)
-    if name != "sent-{number}" { return none }
-    if @status_of(name) is some(found) and found != :fixed(number) { return none }
-    number
-  })
-
-  numbers.max()
+fn CaseFolder.survey(self) -> List<Entry> {
+  @top.list_names().map(name => Entry { name, status: @status_file(name) })
 }
 
-fn folder_number(name: Str) -> Int? { (try name.strip_prefix("sent-")).parse_digits(10) }
-
-// Returns none for anything but an edition's folder, and for one that an earlier version made.
 // What this account can't read isn't one of its editions, and nor is a link out of the folder.
-fn CaseFolder.read_status(self, name: Str) -> Status? {
-  line = @read_if_there(@locate(name, :status)) catch e {
-    if e.reason is :denied | :invalid { return none }
+fn CaseFolder.status_file(self, folder: Str) -> StatusFile {
+  line = @read_if_there(@locate(folder, :status)) catch e {
+    if e.reason is :denied | :invalid { return :absent }
+    if is_not_ordinary(e) { return :not_ordinary(e) }
     fail e
   }
 
-  status.parse(try line)
+  :says(status.parse(line else return :absent) else return :absent)
 }
 
-// This also returns none if the status isn't an ordinary file.
-fn CaseFolder.status_of(self, name: Str) -> Status? {
-  @read_status(name) catch e {
-    if is_not_ordinary(e) { none } else { fail e }
+// Returns 0 if there's none.
+fn last_edition(entries: [Entry], edition_of: fn(Entry) -> Int?) -> Int {
+  entries.filter_map(edition_of).max() else 0
+}
+
+// Fails if `send` fixed a later edition than this in any folder, whatever that's now called. It
+// also fails if a folder that's in doubt has a later edition's record.
+fn CaseFolder.check_none_fixed_after(self, edition: Int, entries: [Entry]) {
+  for entry in entries {
+    doubt = entry.doubt() else continue
+    record = @read_if_ordinary(@locate(entry.name, :record)) else continue
+    if recorded_number(record, entry.name) > edition { fail doubt }
   }
+
+  fixed = entries.filter_map(entry => (try entry.edition_by_status(), "{entry.name}"))
+  if fixed.max() is some((number, name)) and number > edition { fail renamed_error(name, number) }
 }
 
-// Fails if `send` fixed a later edition than this in any folder, whatever that's now called.
-fn CaseFolder.check_none_fixed_after(self, edition: Int) {
-  fixed = @top.list_names().filter_map(name => {
-    found = @read_status(name) catch e {
-      // A status that isn't an ordinary file is only needed beside a later edition's record.
-      if not is_not_ordinary(e) { fail e }
-      if name == "draft" { return none }
-      record = try @read_if_ordinary(@locate(name, :record))
-      if recorded_number(record, name) > edition { fail e }
-      return none
-    }
-
-    if found is some(:fixed(number)) { (number, "{name}") } else { none }
-  })
-
-  if fixed.max() is some((number, name)) and number > edition { fail renamed_error(name, number) }
+// Fails if an earlier version, which wrote no status, fixed a later edition in a renamed folder.
+fn CaseFolder.check_none_renamed_after(self, edition: Int, entries: [Entry]) {
+  for entry in entries {
+    if not entry.may_be_renamed() { continue }
+    record = @read_if_there(@locate(entry.name, :record)) else continue
+    number = recorded_number(record, entry.name)
+    if number > edition { fail renamed_error(entry.name, number) }
+  }
 }
 
 fn recorded_number(record: [u8], folder: Str) -> Int {
@@ -102,27 +103,4 @@ fn recorded_number(record: [u8], folder: Str) -> Int {
 
 fn renamed_error(name: Str, edition: Int) -> error.Error {
   error.other("{name} has to be named sent-{edition} again")
-}
-
-// Earlier versions of this program kept no last-sent.json, and someone may have deleted it.
-fn CaseFolder.restore_last_sent_record(self) {
-  claim never uses files except [files.read, io.Folder.save_new]
-
-  @check_none_fixed_after(@last_rightly_named() else 0)
-
-  // A folder that an earlier version fixed has no status, so its name is all there is to go by.
-  number = @last_folder_number() else 0
-  for name in @top.list_names() {
-    if not name.starts_with("sent-") or folder_number(name) is not none { continue }
-    if @status_of(name) is not none { continue }
-    record = @read_if_there(@locate(name, :record)) else continue
-    renamed = recorded_number(record, name)
-    if renamed > number { fail renamed_error(name, renamed) }
-  }
-
-  if number == 0 { return }
-  record = @top.read(@locate("sent-{number}", :record))
-  found = recorded_number(record, "sent-{number}")
-  if found != number { fail error.other("sent-{number} holds edition {found}") }
-  @top.save_new(last_sent_name, record)
 }
