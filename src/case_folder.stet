@@ -18,7 +18,9 @@ import ./sent_folders { Entry, StatusFile }
 import ./status { Status }
 import ./typeset
 
-part case_folder/reading, case_folder/links, case_folder/sent, case_folder/fixing, case_folder/draft
+part case_folder/reading, case_folder/links
+part case_folder/sent, case_folder/fixing, case_folder/recovery
+part case_folder/draft
 
 // An open folder, which no other run can use until this is dropped. Its path may come to mean
 // another appeal's folder at any time, so every file is reached through `top`.
@@ -29,27 +31,30 @@ pub type CaseFolder {
   real_path: Text,  // where it was when it was opened
 }
 
-pub type Purpose = building | sending
+// Opens and locks the folder, and changes nothing in it.
+pub fn open(path: Path) -> CaseFolder {
+  real_path = io.real_path("{path}/")
+  lock(io.Folder.open_to_edit(path), path, real_path)
+}
 
-// This doesn't wait for another run, which might keep the folder until after our deadline.
-pub fn open(path: Path, purpose: Purpose) -> CaseFolder {
+// Like `open`, but first refuses a run from inside draft/, which couldn't save its work.
+pub fn open_to_build(path: Path) -> CaseFolder {
   real_path = io.real_path("{path}/")
   top = io.Folder.open_to_edit(path)
-  if purpose is :building and is_working_in("{real_path}/draft") {
+  if is_working_in("{real_path}/draft") {
     fail error.other("a build replaces draft/, so run it from outside draft/")
   }
 
-  lock = top.lock(wait: 0s) catch io.Error { reason: :busy, .. } {
+  lock(top, path, real_path)
+}
+
+// This doesn't wait for another run, which might keep the folder until after our deadline.
+fn lock(take top: io.Folder, path: Path, real_path: Str) -> CaseFolder {
+  held = top.lock(wait: 0s) catch io.Error { reason: :busy, .. } {
     fail error.other("another run is busy with this appeal")
   }
 
-  folder = CaseFolder { top, lock, path, real_path }
-  match folder.last_sent_record() {
-    some(record) => folder.finish_sending(record, purpose)
-    none => folder.restore_last_sent_record()
-  }
-
-  folder
+  CaseFolder { top, lock: held, path, real_path }
 }
 
 // A working folder that has been removed, or can't be looked up, mustn't stop a build.

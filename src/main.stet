@@ -42,6 +42,11 @@ Build is cli.Cli {
   attempt_limit as "--attempt-limit TIME"
 }
 
+// No command goes by what was sent until the folder has been recovered.
+claim before CaseFolder.last_sent(_) {
+  CaseFolder.recover returned _ or CaseFolder.recover_to_build returned _
+}
+
 // A draft is the edition that `decide` made of what the folder held, with its own filing list.
 claim before CaseFolder.save_ready(_, edition, _, filing_list, _) {
   last CaseFolder.read_case returned case
@@ -89,6 +94,7 @@ claim never uses files except [
   CaseFolder.mark_sent,
   CaseFolder.finish_sending,
   CaseFolder.restore_last_sent_record,
+  CaseFolder.recover_to_build,
 ]
 
 const exit_not_ready: u8 = 1
@@ -117,7 +123,8 @@ fn build(path: Path, options: Build) -> Answer {
   if time_left <= 0s { fail error.other("the deadline has already passed") }
   start = Clock.monotonic()
 
-  folder = case_folder.open(path, :building)
+  folder = case_folder.open_to_build(path)
+  folder.recover_to_build()
   case = folder.read_case()
   sent = folder.last_sent()
   var outcomes = kept_outcomes(folder, case)
@@ -180,7 +187,8 @@ fn note_outcome(document: Document, outcome: Outcome) {
 }
 
 fn send(path: Path) -> Answer {
-  folder = case_folder.open(path, :sending)
+  folder = case_folder.open(path)
+  folder.recover()
   case = folder.read_case()
   sent = folder.last_sent()
   draft = folder.ready_draft() else {

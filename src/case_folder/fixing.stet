@@ -1,7 +1,7 @@
 // Turns the draft into a sent folder, in steps that a later run can finish.
 part of case_folder
 
-// The edition is fixed as soon as last-sent.json has it. If the rename is lost, `open` makes it.
+// The edition is fixed as soon as last-sent.json has it. If the rename is lost, `recover` makes it.
 pub fn CaseFolder.mark_sent(self, draft: Draft) {
   // So there's never a sent folder that could be moved away unnoticed.
   claim before CaseFolder.fix_draft(_, _) {
@@ -16,7 +16,7 @@ pub fn CaseFolder.mark_sent(self, draft: Draft) {
     fail error.other("edition {number} needs the name sent-{number}, so rename what has it now")
   }
 
-  if not @can_mark_draft() {
+  if not @can_save_status() {
     fail error.other("draft/edition-status.txt isn't an ordinary file")
   }
 
@@ -24,31 +24,8 @@ pub fn CaseFolder.mark_sent(self, draft: Draft) {
   @fix_draft(number)
 }
 
-// Finishes a `mark_sent` that was stopped after it had saved last-sent.json.
-fn CaseFolder.finish_sending(self, record: [u8], purpose: Purpose) {
-  // Without the sync, a power cut could keep the rename and lose last-sent.json.
-  claim before CaseFolder.fix_draft(_, _) { io.Folder.sync returned _ }
-  claim never uses files except [
-    files.read,
-    io.Folder.sync,
-    CaseFolder.set_aside_other_files,
-    CaseFolder.fix_draft,
-  ]
-
-  // A draft that can't be read mustn't stop a build. If it's the sent one, `last_sent` fails.
-  drafted = @top.read(in_draft(:record)) catch _ { return }
-  if drafted != record { return }
-
-  number = decode_edition(record, last_sent_name).number
-  if @top.exists("sent-{number}") { return }
-  if purpose is :building and not @can_mark_draft() { @set_aside_other_files() }
-  @sync()
-  @fix_draft(number)
-  Messages.add("bundle: an earlier send fixed edition {number}, which is now in sent-{number}")
-}
-
 // An earlier version's draft has no status yet.
-fn CaseFolder.can_mark_draft(self) -> Bool {
+fn CaseFolder.can_save_status(self) -> Bool {
   @top.stat(in_draft(:status))?.kind is none | some(:file)
 }
 

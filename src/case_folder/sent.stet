@@ -38,22 +38,6 @@ pub fn CaseFolder.check_sent_bundle(self, edition: Edition) {
 
 fn CaseFolder.last_sent_record(self) -> List<u8>? { @read_if_there(last_sent_name) }
 
-// Earlier versions of this program kept no last-sent.json, and someone may have deleted it.
-fn CaseFolder.restore_last_sent_record(self) {
-  claim never uses files except [files.read, io.Folder.save_new]
-
-  entries = @survey()
-  @check_none_fixed_after(last_edition(entries, entry => entry.edition_in_place()), entries)
-  number = last_edition(entries, entry => entry.edition_by_name())
-  @check_none_renamed_after(number, entries)
-  if number == 0 { return }
-
-  record = @top.read(@locate("sent-{number}", :record))
-  found = recorded_number(record, "sent-{number}")
-  if found != number { fail error.other("sent-{number} holds edition {found}") }
-  @top.save_new(last_sent_name, record)
-}
-
 fn CaseFolder.survey(self) -> List<Entry> {
   @top.list_names().map(name => Entry { name, status: @status_file(name) })
 }
