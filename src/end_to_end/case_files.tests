@@ -27,6 +27,8 @@ pub data Document {
 pub data Script { seconds: F64? = none, crashes: Int? = none, ending: Text? = none }
 
 pub const converts = Script {}
+pub const slow = Script { seconds: 2 }
+pub const hangs = Script { ending: "hangs" }
 pub const rejects = Script { ending: "rejects" }
 
 pub fn case_file(paragraph: Str, documents: [Document]) -> CaseFile {
@@ -46,3 +48,12 @@ pub fn document(
 }
 
 pub fn Document.replacing(self, id: Str) -> Document { Document { ..self, replaces: id } }
+
+// An appeal in which the GP's letter gets this script.
+pub fn usual_case(gp_script: Script, is_gp_essential: Bool = false) -> CaseFile {
+  case_file(`See {gp:2} and {diary:2}.`, [
+    document("decision", ["one", "two"], essential: true, stand_in: slow),
+    document("gp", ["dear", "doctor"], is_gp_essential, gp_script),
+    document("diary", ["monday", "tuesday"], stand_in: Script { seconds: 1 }),
+  ])
+}

@@ -6,6 +6,11 @@ import ./case_files { CaseFile }
 
 pub const build_command = "build case --deadline 10s"
 
+pub fn with_case(case: CaseFile, scene: fn()) {
+  source = json.encode(case)
+  scenarios.run(main.main, autostart: false, files: [("case/case.json", source.bytes)], scene)
+}
+
 // The scene writes its own case file.
 pub fn with_empty_disk(scene: fn()) { scenarios.run(main.main, autostart: false, scene) }
 
