@@ -35,6 +35,13 @@ pub fn case_file(paragraph: Str, documents: [Document]) -> CaseFile {
   CaseFile { argument: [paragraph], documents }
 }
 
+pub fn CaseFile.with_text(self, id: Str, text: [Text]) -> CaseFile {
+  var case = copy self
+  edit found = case.documents.first_where(document => document.id == id) else panic("it's listed")
+  found.text = text
+  case
+}
+
 // Each item of `text` begins a page. The title is the id, unless another is given.
 pub fn document(
   id: Str,
