@@ -1,7 +1,6 @@
 // These tests run the real main on a simulated machine.
 import file_details
 import io
-import json
 import sim
 import server/scenarios {
   CommandResult, check_all_or_nothing, check_concurrent, main_host, read_file, remove_file,
@@ -59,98 +58,6 @@ fn report_on(options: Str, paragraph: Str, documents: [Text], exit_code: Int = 0
   result = run_command("build case {options}")
   expect result.exit_code == exit_code
   result.stdout.trim_prefix("Appeal\n")
-}
-
-test "a full page that ends with a line break is still one page" with scenarios {
-  full_page = `line\n`.repeat(48)
-  with_case(case_file(`See {gp:2}.`, [document("gp", "{full_page} opinion")]), () => {
-    expect run_command(build_command).exit_code == 0
-    sheets = reader.sheets(text_of("case/draft/bundle.txt"))
-    expect reader.latest(sheets, "Argument").contains("See page 4.")
-    expect reader.turn_to(sheets, "4")[0].body == "opinion"
-  })
-}
-
-test "text with Windows line breaks makes the same bundle" with scenarios {
-  source = case_file(`See\n\n{gp:2}.\n`, [document("gp", `Dear\n\ndoctor\n \nopinion`)])
-  with_case(source, () => {
-    expect run_command(build_command).exit_code == 0
-    printed = text_of("case/draft/bundle.txt")
-
-    write_file("case/case.json", source.replace(`\n`, `\r\n`))
-    build_and_send()
-    expect read_file("case/sent-1/bundle.txt") == printed
-
-    // A carriage return by itself could print one word over another.
-    write_file("case/case.json", source.replace(each("De", "opinion"), `word\r`))
-    expect run_command(build_command).stderr.contains("control character")
-  })
-}
-
-const answers = "             Yes   No\nWalk 20m?     X\nWalk 200m?          X\n"
-
-// A claim form whose text has these items.
-fn claim_form(id: Str, items: [Text]) -> Text {
-  document(id, "items", essential: true)
-    .replace("\"title\":\"{id}\"", `"title":"Claim form"`)
-    .replace(`["items"]`, json.encode(items))
-}
-
-// What's under the heading of each of a bundle's pages.
-fn page_texts(path: Str) -> List<Text> {
-  reader.sheets(text_of(path)).map(sheet => sheet.whole.lines()[2..].join("\n") + "\n")
-}
-
-test "a form's answers stay in their columns" with scenarios {
-  // The first of these lines is 72 columns wide, and the second is 73.
-  signed = "Signed: R. Elm{" ".repeat(48)}2026-06-02"
-  witnessed = "Witness: J. Elm{" ".repeat(48)}2026-06-03"
-  form = claim_form("form", [answers, "{signed}   \n{witnessed}"])
-  diary = claim_form("diary", ["Day      Metres\r\nMonday       15\r\n\r\n  Fell at the gate.\r\n"])
-  with_case("", () => {
-    _ = sent_report(`She ticked No.  See {form:1}.`, [form])
-    _ = sent_report(`She ticked No.  See {form:1}.`, [form, diary])
-    expect page_texts("case/sent-2/bundle.txt")[2..] == [
-      "Appeal\nARGUMENT\n\n1. She ticked No. See page 3.\n",
-      answers,
-      "{signed}\nWitness: J. Elm 2026-06-03\n",
-      "Day      Metres\nMonday       15\n\n  Fell at the gate.\n",
-    ]
-  })
-}
-
-// Earlier versions made each run of spaces one, in the pages but not in the record's case.json.
-fn collapse_drafted_answers() {
-  (record, bundle) = ("case/draft/edition.json", "case/draft/bundle.txt")
-  collapsed = "Yes No\nWalk 20m? X\nWalk 200m? X\n"
-  (was, now) = (json.encode(answers.lines()), json.encode(collapsed.lines()))
-  write_file(record, text_of(record).replace(was, now))
-  write_file(bundle, text_of(bundle).replace(answers, collapsed))
-}
-
-test "a form that was sent without its columns stays so, until it's replaced" with scenarios {
-  form = claim_form("form", [answers])
-  with_case("", () => {
-    _ = report_on("--deadline 8s", `See {form}.`, [form])
-    collapse_drafted_answers()
-    move("case/draft", "case/sent-1")
-    expect report_on("--deadline 8s", `See {form}.`, [form]).starts_with("NOTHING NEW")
-
-    again = replacing("form", claim_form("form-2", [answers]))
-    expect sent_report(`See {form-2}.`, [form, again]).ends_with("3  form: replaced by page 3A.\n")
-    expect page_texts("case/sent-2/bundle.txt")[4..]
-      == ["Yes No\nWalk 20m? X\nWalk 200m? X\n", answers]
-  })
-}
-
-test "a draft whose form has lost its columns isn't sent until it's built again" with scenarios {
-  with_case(case_file("None.", [claim_form("form", [answers])]), () => {
-    expect run_command(build_command).exit_code == 0
-    collapse_drafted_answers()
-    expect run_command("send case") == not_sent(not_as_built)
-    build_and_send()
-    expect page_texts("case/sent-1/bundle.txt")[2] == answers
-  })
 }
 
 test "a mistake in the command or the case file is reported" with scenarios {

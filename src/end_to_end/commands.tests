@@ -16,7 +16,10 @@ pub fn with_empty_disk(scene: fn()) { scenarios.run(main.main, autostart: false,
 
 pub fn write_case(case: CaseFile) { write_file("case/case.json", json.encode(case)) }
 
-pub fn text_of(path: Str) -> Text { read_file(path) else panic("there's no such file") }
+pub fn build_and_send() {
+  expect run_command(build_command).exit_code == 0
+  expect run_command("send case").exit_code == 0
+}
 
 // Builds this case file and returns the report, which draft/ has to hold too.
 pub fn report_on(case: CaseFile, exit_code: Int = 0, options: Str = "--deadline 10s") -> Text {
@@ -25,6 +28,13 @@ pub fn report_on(case: CaseFile, exit_code: Int = 0, options: Str = "--deadline 
   name = if result.stdout.contains("\nREADY: ") { "filing-list.txt" } else { "nothing-to-file.txt" }
   expect result.exit_code == exit_code and read_file("case/draft/" + name) == result.stdout
   result.stdout
+}
+
+// Builds and sends this case file, and returns the report.
+pub fn sent_report(case: CaseFile) -> Text {
+  list = report_on(case)
+  expect run_command("send case").exit_code == 0
+  list
 }
 
 pub fn fixed(edition: Int) -> CommandResult {
@@ -38,6 +48,9 @@ pub fn fixed(edition: Int) -> CommandResult {
 pub fn not_sent(message: Str) -> CommandResult {
   CommandResult { exit_code: 1, stderr: "bundle: not sent: {message}\n" }
 }
+
+pub const not_as_built =
+  "the draft's records aren't what a build makes of case.json, so build it again"
 
 pub fn trouble(message: Str) -> CommandResult {
   CommandResult { exit_code: 2, stderr: "bundle: {message}\n" }

@@ -2,8 +2,9 @@
 import server/scenarios { read_file, run_command, write_file }
 import ./case_files { CaseFile, Document, Script, document, rejects }
 import ./commands {
-  build_command, fixed, not_sent, report_on, text_of, trouble, with_empty_disk, write_case,
+  build_command, fixed, not_sent, report_on, trouble, with_empty_disk, write_case,
 }
+import ./disk { text_of }
 
 const hazel_1: [u8] = embed "golden/hazel-1.txt"
 const hazel_2: [u8] = embed "golden/hazel-2.txt"
