@@ -115,66 +115,6 @@ fn has_changed(id: Str) -> Text {
   "- {id} has changed since it was sent. Put it back, and add the new version under another id."
 }
 
-test "a withdrawal alone makes an edition, and marks the argument's old citations" with scenarios {
-  (diary, gp) = (document("diary", "one two"), document("gp", "dear", stand_in: rejects))
-  paragraph = `See {old diary} and {old gp:2}.`
-  with_case("", () => {
-    _ = sent_report(paragraph, [diary, gp])
-    expect sent_text(1, "Argument").contains("See pages 3-4 and [missing: see the gap at page 5].")
-
-    // The gap's new title would otherwise be warned of.
-    now = [withdrawn(diary), withdrawn(gp).replace(`"title":"gp"`, `"title":"Letter"`)]
-    expect sent_report(paragraph, now) == """
-      READY: 2 pages to insert, 0 gaps. The numbers settled in 2 rounds.
-
-      Filing list for edition 2
-      1A  Index, edition 2
-      2A  Argument, edition 2
-
-      No longer relied on
-      3-4  diary: withdrawn.
-      5    gp: withdrawn.
-
-      """
-    expect sent_text(2, "Argument").contains("See pages 3-4 [withdrawn] and page 5 [withdrawn].")
-    expect sent_text(2, "Index")
-      .ends_with(" 3-4 diary (form). Withdrawn. 5 GAP: gp (form). Withdrawn. ")
-    expect report_on("--deadline 8s", paragraph, now).ends_with("\nEdition 2 still stands.\n")
-  })
-}
-
-test "a withdrawal needs something sent, and is final once it's sent itself" with scenarios {
-  gp = document("gp", "dear", stand_in: each("", rejects))
-  with_case("", () => {
-    expect reasons(`{old gp}`, [withdrawn(gp)])
-      == "- gp hasn't been sent, so it can't be withdrawn."
-    _ = sent_report("None.", [gp])
-    _ = sent_report("None.", [withdrawn(gp)])
-    expect reasons("None.", []) == "- gp has been sent, so it has to stay in the case file."
-    expect reasons(`{gp}`, [document("gp", "dear", essential: each(true, false))])
-      == has_changed("gp")
-
-    // Even then, it doesn't go to a converter.
-    expect run_command(build_command).stderr == ""
-  })
-}
-
-test "kept pages don't fill a withdrawn gap, and are still there if it's taken back in time"
-    with scenarios {
-  hung = document("gp", "dear", stand_in: hangs)
-  with_case("", () => {
-    _ = sent_report("None.", [hung])
-    filled = report_on("--deadline 8s", "None.", [document("gp", "dear")])
-    for _ in 0..2 {
-      expect report_on("--deadline 8s", "None.", [withdrawn(hung)])
-        .ends_with("1A  Index, edition 2\n\nNo longer relied on\n3  gp: withdrawn.\n")
-    }
-
-    if each(true, false) { expect report_on("--deadline 8s", "None.", [hung]) == filled }
-    expect run_command("send case").exit_code == 0
-  })
-}
-
 // All that's in the files and folders that `send` names, on the lines that say to file something.
 fn handed_over(instructions: Str) -> Text {
   named = instructions.lines()
@@ -204,17 +144,6 @@ test "whatever is private, nothing that send says to file has it" (private: Priv
       filed = handed_over(run_command("send case").stdout)
       expect filed.contains("monday") and not filed.contains("secret")
     }
-  })
-}
-
-test "a filled gap's sheet still points to its document when that's withdrawn" with scenarios {
-  with_case("", () => {
-    _ = sent_report("None.", [document("gp", "dear", stand_in: rejects)])
-    _ = sent_report("None.", [document("gp", "dear")])
-    expect sent_report("None.", [withdrawn(document("gp", "dear"))])
-      .ends_with("1B  Index, edition 3\n\nNo longer relied on\n3A  gp: withdrawn.\n")
-    expect sent_text(3, "Index")
-      .ends_with(" 3 GAP: gp (form). Replaced by page 3A. 3A gp (form). Withdrawn. ")
   })
 }
 
@@ -440,16 +369,6 @@ test "a statement is corrected twice, and a gap is closed for good" with scenari
       - rota hasn't been sent, so it can't be withdrawn.
 
       """
-  })
-}
-
-test "a mark stays on the line of its page number" with scenarios {
-  diary = document("diary", "one two")
-  filler = "x".repeat(each(45..70))
-  with_case("", () => {
-    _ = sent_report("None.", [diary])
-    _ = sent_report("{filler} \{old diary}", [withdrawn(diary)])
-    expect text_of("case/sent-2/bundle.txt").contains(" pages 3-4 [withdrawn]\n")
   })
 }
 

@@ -56,6 +56,8 @@ pub fn document(
 
 pub fn Document.replacing(self, id: Str) -> Document { Document { ..self, replaces: id } }
 
+pub fn Document.as_withdrawn(self) -> Document { Document { ..self, withdrawn: true } }
+
 // An appeal in which the GP's letter gets this script.
 pub fn usual_case(gp_script: Script, is_gp_essential: Bool = false) -> CaseFile {
   case_file(`See {gp:2} and {diary:2}.`, [

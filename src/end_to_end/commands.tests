@@ -3,6 +3,8 @@ import json
 import server/scenarios { CommandResult, read_file, run_command, write_file }
 import ../main
 import ./case_files { CaseFile }
+import ./disk { text_of }
+import ../reader
 
 pub const build_command = "build case --deadline 10s"
 
@@ -37,12 +39,26 @@ pub fn sent_report(case: CaseFile) -> Text {
   list
 }
 
+// Why this case file isn't ready, on one line.
+pub fn reasons(case: CaseFile) -> Text {
+  report_on(case, exit_code: 1).lines()[3..].map(line => line.trim()).join(" ")
+}
+
+// The words of a sent edition's newest index or argument.
+pub fn sent_text(edition: Int, name: Str) -> Text {
+  reader.latest(reader.sheets(text_of("case/sent-{edition}/bundle.txt")), name)
+}
+
 pub fn fixed(edition: Int) -> CommandResult {
   CommandResult {
     stdout: "Edition {edition} is fixed. From sent-{edition}/bundle.txt, "
       + "file the pages that filing-list.txt names.\n"
       + "The rest of sent-{edition} is private. Leave that folder where it is.\n",
   }
+}
+
+pub fn has_changed(id: Str) -> Text {
+  "- {id} has changed since it was sent. Put it back, and add the new version under another id."
 }
 
 pub fn not_sent(message: Str) -> CommandResult {
