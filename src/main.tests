@@ -99,22 +99,6 @@ fn sent_report(paragraph: Str, documents: [Text]) -> Text {
   list
 }
 
-// Why this case file isn't ready, on one line.
-fn reasons(paragraph: Str, documents: [Text]) -> Text {
-  report_on("--deadline 8s", paragraph, documents, exit_code: 1)
-    .lines()[2..]
-    .map(line => line.trim())
-    .join(" ")
-}
-
-fn sent_text(edition: Int, name: Str) -> Text {
-  reader.latest(reader.sheets(text_of("case/sent-{edition}/bundle.txt")), name)
-}
-
-fn has_changed(id: Str) -> Text {
-  "- {id} has changed since it was sent. Put it back, and add the new version under another id."
-}
-
 // All that's in the files and folders that `send` names, on the lines that say to file something.
 fn handed_over(instructions: Str) -> Text {
   named = instructions.lines()
@@ -147,112 +131,6 @@ test "whatever is private, nothing that send says to file has it" (private: Priv
   })
 }
 
-fn replacing(id: Str, source: Str) -> Text {
-  source.replace(`"kind"`, "\"replaces\":\"{id}\",\"kind\"")
-}
-
-test "a document is replaced only when its replacement's pages arrive" with scenarios {
-  (a, z) = (document("a", "one two"), document("z", "one"))
-  paragraph = `See {old a:2}.`
-  with_case("", () => {
-    _ = sent_report(paragraph, [a, z])
-    missing = replacing("a", document("b", "one", stand_in: rejects))
-    expect sent_report(paragraph, [a, z, missing, document("late", "one")]).ends_with("""
-      1A  Index, edition 2
-      4A  GAP: b (form)
-      5A  late (form)
-
-      Gaps
-      4A  b: the converter rejected it.
-
-      """)
-    expect sent_text(2, "Index").contains(" 3-4 a (form) 4A GAP: b (form) 5 ")
-
-    arrived = [missing.replace(rejects, ""), a, z, document("late", "one")]
-    expect sent_report(paragraph, arrived).ends_with("\n3-4  a: replaced by page 4B.\n")
-    expect sent_text(3, "Argument").contains("See page 4 [replaced].")
-    expect sent_text(3, "Index").contains(
-      " 3-4 a (form). Replaced by page 4B. 4A GAP: b (form). Replaced by page 4B."
-        + " 4B b (form). In place of pages 3-4. 5 "
-    )
-  })
-}
-
-test "sent documents that gain replaces stay put, and withdrawing the newest revives none"
-    with scenarios {
-  (a, b, c) = (document("a", "one"), document("b", "one"), document("c", "one"))
-  with_case("", () => {
-    _ = sent_report("None.", [c, a, b])
-    expect sent_report("None.", [replacing("a", b), a, replacing("b", c)]).ends_with("""
-      1A  Index, edition 2
-
-      No longer relied on
-      4  a: replaced by page 3.
-      5  b: replaced by page 3.
-
-      """)
-    replaced = "4 a (form). Replaced by page 3. 5 b (form). Replaced by page 3. "
-    expect sent_text(2, "Index").ends_with(" 3 c (form). In place of page 5. {replaced}")
-
-    expect sent_report("None.", [replacing("a", b), a, withdrawn(replacing("b", c))])
-      .ends_with("No longer relied on\n3  c: withdrawn.\n")
-    expect sent_text(3, "Index").ends_with(" 3 c (form). Withdrawn. {replaced}")
-  })
-}
-
-test "a replacement needs sent pages, and that reason comes last" with scenarios {
-  gap = document("a", "one", stand_in: rejects)
-  with_case("", () => {
-    if each(true, false) { _ = sent_report("None.", [gap]) }
-    documents = [
-      replacing("a", document("b", "one")),
-      each(gap, document("a", "one")),
-      document("c", "one", true, rejects),
-    ]
-    expect reasons(`{old a} {b:2}`, documents)
-      == "- c is essential, but the converter rejected it. "
-        + "- Paragraph 1 cites page 2 of b, which has 1 page. "
-        + "- a hasn't been sent, so it can't be replaced."
-  })
-}
-
-test "an essential document's missing replacement stops the bundle" with scenarios {
-  a = document("a", "one", essential: true)
-  with_case("", () => {
-    _ = sent_report("None.", [a])
-    expect reasons("None.", [a, replacing("a", document("b", "one", true, rejects))])
-      == "- b is essential, but the converter rejected it."
-  })
-}
-
-test "a replacement can change while it's a gap, and is final once its pages are sent"
-    with scenarios {
-  (a, b, z) = (document("a", "one"), document("b", "one"), document("z", "one"))
-  with_case("", () => {
-    _ = sent_report("None.", [a, z])
-    _ = sent_report("None.", [a, z, replacing("z", document("b", "one", stand_in: rejects))])
-    expect sent_report("None.", [a, z, replacing("a", b)])
-      .ends_with("\n3  a: replaced by page 3A.\n")
-    expect sent_text(3, "Index").ends_with(" 4 z (form) 4A GAP: b (form). Replaced by page 3A. ")
-
-    expect reasons("None.", [a, z, each(b, replacing("z", b))]) == has_changed("b")
-    expect reasons("None.", [a, z]) == "- b has been sent, so it has to stay in the case file."
-  })
-}
-
-test "a replacement that's withdrawn as a gap replaces nothing, and can make way for another"
-    with scenarios {
-  (a, b) = (document("a", "one"), document("b", "one", stand_in: rejects))
-  with_case("", () => {
-    _ = sent_report(`See {old a}.`, [a])
-    _ = sent_report(`See {old a}.`, [a, replacing("a", b)])
-    expect sent_report(`See {old a}.`, [a, withdrawn(replacing("a", b))])
-      .ends_with("1B  Index, edition 3\n\nNo longer relied on\n3A  b: withdrawn.\n")
-    expect sent_report(`See {old a}.`, [a, withdrawn(b), replacing("a", document("c", "one"))])
-      .ends_with("No longer relied on\n3  a: replaced by page 3B.\n")
-  })
-}
-
 // A document whose pages say "Diary, page 1." and so on.
 fn titled(
   id: Str,
@@ -265,111 +143,6 @@ fn titled(
   text = List.filled_by(pages, at => "\"{title}, page {at + 1}.\"").join(",")
   "\{\"id\":\"{id}\",\"title\":\"{title}\",\"kind\":\"{kind}\",\"essential\":{essential},"
     + "\"text\":[{text}],\"stand_in\":\{{stand_in}}}"
-}
-
-test "a statement is corrected twice, and a gap is closed for good" with scenarios {
-  decision = titled("decision", "Decision", "letter", 2, essential: true)
-  statement = titled("statement", "Statement", "statement", 3)
-  diary = titled("diary", "Diary", "statement", 2)
-  gp = titled("gp", "GP letter", "letter", 2, stand_in: rejects)
-  corrected = replacing("statement", titled("corrected", "Corrected statement", "statement", 2))
-  signed =
-    replacing("corrected", titled("signed", "Signed statement", "statement", 1, stand_in: rejects))
-  nurse = titled("nurse", "Nurse letter", "letter", 1)
-  rota = withdrawn(titled("rota", "Care rota", "form", 1))
-  first = `See {decision:2} and {statement:3}.`
-
-  // Each of these is two paragraphs.
-  second = `See {decision:2} and {corrected:2}.","The month at {old statement:2} was wrong.`
-  third = `See {decision:2} and {signed}.",`
-    + `"The month at {old statement:2} was corrected at {old corrected:2}.`
-
-  with_case("", () => {
-    expect sent_report(first, [decision, statement, diary, gp]) == """
-      READY: 10 pages, 1 gap. The numbers settled in 2 rounds.
-
-      Filing list for edition 1
-      1    Index
-      2    Argument
-      3-4  Decision (letter)
-      5-7  Statement (statement)
-      8-9  Diary (statement)
-      10   GAP: GP letter (letter)
-
-      Gaps
-      10  gp: the converter rejected it.
-
-      """
-
-    list = report_on("--deadline 8s", first, [decision, statement, withdrawn(diary), gp])
-    expect list == """
-      READY: 1 page to insert, 1 gap. The numbers settled in 2 rounds.
-
-      Filing list for edition 2
-      1A  Index, edition 2
-
-      No longer relied on
-      8-9  diary: withdrawn.
-
-      Gaps
-      10  gp: the converter rejected it.
-
-      """
-
-    write_file("case/case.json", case_file(first, [decision, statement, diary, gp, corrected]))
-    expect_trouble(
-      "case.json: paragraph 1 of the argument cites statement, which the case file replaces or "
-        + `withdraws. To mention it anyway, write {old statement:3}`
-    )
-    expect read_file("case/draft/filing-list.txt") == "Appeal\n{list}"
-
-    documents = [decision, statement, diary, withdrawn(gp.replace(rejects, "")), corrected, nurse]
-    expect sent_report(second, documents) == """
-      READY: 5 pages to insert, 0 gaps. The numbers settled in 2 rounds.
-
-      Filing list for edition 2
-      1A     Index, edition 2
-      2A     Argument, edition 2
-      7A-7B  Corrected statement (statement)
-      10A    Nurse letter (letter)
-
-      No longer relied on
-      5-7  statement: replaced by pages 7A-7B.
-      10   gp: withdrawn.
-
-      """
-    expect sent_text(2, "Argument")
-      .ends_with(" 1. See page 4 and page 7B. 2. The month at page 6 [replaced] was wrong. ")
-    expect text_of("case/sent-2/bundle.txt").contains("""
-      5-7    Statement (statement). Replaced by pages 7A-7B.
-      7A-7B  Corrected statement (statement). In place of pages 5-7.
-      8-9    Diary (statement)
-      10     GAP: GP letter (letter). Withdrawn.
-      """)
-
-    expect report_on("--deadline 8s", third, documents + [signed]) == """
-      READY: 3 pages to insert, 1 gap. The numbers settled in 2 rounds.
-
-      Filing list for edition 3
-      1B  Index, edition 3
-      2B  Argument, edition 3
-      7C  GAP: Signed statement (statement)
-
-      Gaps
-      7C  signed: the converter rejected it. It's cited in paragraph 1.
-
-      """
-
-    undone = [decision, statement, diary, gp, corrected, nurse, rota]
-    expect report_on("--deadline 8s", second, undone, exit_code: 1) == """
-      NOT READY: there is no bundle to file.
-
-      - gp has changed since it was sent. Put it back, and add the new version
-        under another id.
-      - rota hasn't been sent, so it can't be withdrawn.
-
-      """
-  })
 }
 
 fn numbered(number: Str?, source: Str) -> Text {

@@ -54,6 +54,9 @@ pub fn document(
   Document { id, title: title else id, kind, essential, text, stand_in }
 }
 
+// A text for a test that only cares how long it is.
+pub fn pages(count: Size) -> List<Text> { List.filled_by(count, at => "Page {at + 1}.") }
+
 pub fn Document.replacing(self, id: Str) -> Document { Document { ..self, replaces: id } }
 
 pub fn Document.as_withdrawn(self) -> Document { Document { ..self, withdrawn: true } }

@@ -71,3 +71,9 @@ pub const not_as_built =
 pub fn trouble(message: Str) -> CommandResult {
   CommandResult { exit_code: 2, stderr: "bundle: {message}\n" }
 }
+
+// Both commands have to stop with this message.
+pub fn expect_trouble(message: Str) {
+  expect run_command(build_command) == trouble(message)
+  expect run_command("send case") == trouble(message)
+}
