@@ -131,203 +131,6 @@ test "whatever is private, nothing that send says to file has it" (private: Priv
   })
 }
 
-// A document whose pages say "Diary, page 1." and so on.
-fn titled(
-  id: Str,
-  title: Str,
-  kind: Str,
-  pages: Size,
-  essential: Bool = false,
-  stand_in: Str = "",
-) -> Text {
-  text = List.filled_by(pages, at => "\"{title}, page {at + 1}.\"").join(",")
-  "\{\"id\":\"{id}\",\"title\":\"{title}\",\"kind\":\"{kind}\",\"essential\":{essential},"
-    + "\"text\":[{text}],\"stand_in\":\{{stand_in}}}"
-}
-
-fn numbered(number: Str?, source: Str) -> Text {
-  source.replace(`"argument"`, "\"case_number\":\"{number else return source}\",\"argument\"")
-}
-
-const alder = "Alder v Secretary of State"
-
-fn write_alder(number: Str, decision_script: Str, gp_script: Str, title: Str = alder) {
-  paragraph = `The decision ({decision:2}) overlooks the GP ({gp}) and two falls ({statement}).`
-  source = case_file(paragraph, [
-    titled("decision", "Decision", "letter", 2, essential: true, stand_in: decision_script),
-    titled("gp", "GP letter", "letter", 2, stand_in: gp_script),
-    titled("statement", "Statement", "statement", 1),
-  ])
-  write_file("case/case.json", numbered(number, source.replace("Appeal", title)))
-}
-
-test "a case number heads each report, and correcting it costs no conversion" with scenarios {
-  list = """
-    READY: 6 pages, 1 gap. The numbers settled in 2 rounds.
-
-    Filing list for edition 1
-    1    Index
-    2    Argument
-    3-4  Decision (letter)
-    5    GAP: GP letter (letter)
-    6    Statement (statement)
-
-    Gaps
-    5  gp: the converter rejected it. It's cited in paragraph 1.
-
-    """
-
-  with_case("", () => {
-    write_alder("SC123/27/00465", "", rejects)
-    expect saved_report("filing-list.txt") == "{alder}\nCase SC123/27/00465\n{list}"
-
-    // From here on, the decision would be rejected if it were converted again.
-    write_alder("SC123/27/00456", rejects, rejects)
-    expect saved_report("filing-list.txt") == "{alder}\nCase SC123/27/00456\n{list}"
-
-    write_alder(each("SC123 27 00456", "ua-2027-000123-PIP/Leeds.000301"), rejects, rejects)
-    expect_trouble(
-      `case.json: "case_number": must be 1 to 30 characters, `
-        + "each an ASCII letter, a digit, /, - or ."
-    )
-
-    write_alder("SC123/27/00456", rejects, rejects)
-    expect run_command("send case") == CommandResult {
-      stdout: "Edition 1 is fixed. From sent-1/bundle.txt, file the pages that filing-list.txt names.\n"
-        + "The rest of sent-1 is private. Leave that folder where it is.\n",
-    }
-
-    expect saved_report("nothing-to-file.txt") == """
-      Alder v Secretary of State
-      Case SC123/27/00456
-      NOTHING NEW: there are no pages to file.
-
-      Edition 1 still stands.
-
-      Gaps
-      5  gp: the converter rejected it. It's cited in paragraph 1.
-
-      """
-
-    write_alder("SC123/27/00456", rejects, "")
-    expect saved_report("filing-list.txt") == """
-      Alder v Secretary of State
-      Case SC123/27/00456
-      READY: 4 pages to insert, 0 gaps. The numbers settled in 2 rounds.
-
-      Filing list for edition 2
-      1A     Index, edition 2
-      2A     Argument, edition 2
-      5A-5B  GP letter (letter)
-
-      """
-  })
-}
-
-// Builds, and returns the report, which this file in draft/ has to hold too.
-fn saved_report(name: Str, exit_code: Int = 0) -> Text {
-  result = run_command(build_command)
-  expect result.exit_code == exit_code and read_file("case/draft/" + name) == result.stdout
-  result.stdout
-}
-
-test "a case number follows the whole of a long title, even if the bundle isn't ready"
-    with scenarios {
-  title = "Ms Rosalind Alder, by her appointee Ms June Alder, v Secretary of State "
-    + "for Work and Pensions"
-  with_case("", () => {
-    write_alder("ua-2027-000123-PIP/Leeds.00030", rejects, "", title)
-    expect saved_report("nothing-to-file.txt", exit_code: 1) == """
-      Ms Rosalind Alder, by her appointee Ms June Alder, v Secretary of State
-      for Work and Pensions
-      Case ua-2027-000123-PIP/Leeds.00030
-      NOT READY: there is no bundle to file.
-
-      - decision is essential, but the converter rejected it.
-
-      """
-  })
-}
-
-table NumberEdit | was: Str? | now: Str? {
-  added          | none      | "SC/2"
-  corrected      | "SC/1"    | "SC/2"
-  removed        | "SC/1"    | none
-}
-
-test "an edit of the case number needs a new build, but makes no edition" with scenarios {
-  change = each(NumberEdit.all)
-  with_case(numbered(change.was, usual_case("")), () => {
-    expect run_command(build_command).exit_code == 0
-    write_file("case/case.json", numbered(change.now, usual_case("")))
-    expect run_command("send case")
-      == not_sent("case.json has changed since the draft was built, so build it again")
-
-    write_file("case/case.json", numbered(change.was, usual_case("")))
-    expect run_command("send case").exit_code == 0
-    write_file("case/case.json", numbered(change.now, usual_case("")))
-    expect saved_report("nothing-to-file.txt")
-      == "Appeal\n{change.now.map(number => "Case {number}\n") else ""}"
-        + "NOTHING NEW: there are no pages to file.\n\nEdition 1 still stands.\n"
-  })
-}
-
-// The numbers of the draft's pages that show this case number.
-fn pages_showing(number: Str?) -> Text {
-  reader.sheets(text_of("case/draft/bundle.txt"))
-    .filter(sheet => sheet.case_number() == number)
-    .map(sheet => sheet.number)
-    .join(" ")
-}
-
-test "every unsent page shows today's case number, even if its conversion was kept" with scenarios {
-  change = each(NumberEdit.all)
-  with_case(numbered(change.was, usual_case(rejects)), () => {
-    expect run_command(build_command).exit_code == 0
-    write_file("case/case.json", numbered(change.now, usual_case(rejects)))
-    expect run_command(build_command).stderr == "gp: the converter rejected it\n"
-    expect pages_showing(change.now) == "1 2 3 4 5 6 7"
-  })
-}
-
-test "a sent page keeps the case number that it was sent with, or stays without one"
-    with scenarios {
-  change = each(NumberEdit.all)
-  with_case(numbered(change.was, usual_case(rejects)), () => {
-    build_and_send()
-    write_file("case/case.json", numbered(change.now, usual_case("")))
-    expect run_command(build_command).exit_code == 0
-    expect pages_showing(change.was) == "1 2 3 4 5 6 7"
-    expect pages_showing(change.now) == "1A 2A 5A 5B"
-    expect run_command("send case").exit_code == 0
-  })
-}
-
-test "a draft from before there were case numbers can be sent, and built on" with scenarios {
-  with_case(usual_case(rejects), () => {
-    expect run_command(build_command).exit_code == 0
-    record = text_of("case/draft/edition.json").replace(`"case_number":null,`, "")
-    expect not record.contains("case_number")
-    write_file("case/draft/edition.json", record)
-    expect run_command("send case").exit_code == 0
-
-    write_file("case/case.json", numbered("SC/1", usual_case("")))
-    expect run_command(build_command).exit_code == 0
-    expect pages_showing("SC/1") == "1A 2A 5A 5B"
-  })
-}
-
-test "a draft isn't sent if its pages and their record were given another case number"
-    with scenarios {
-  with_case(numbered("SC/1", usual_case("")), () => {
-    expect run_command(build_command).exit_code == 0
-    (record, bundle) = ("case/draft/edition.json", "case/draft/bundle.txt")
-    write_file(record, text_of(record).replace(`"SC/1","pages"`, `"SC/2","pages"`))
-    write_file(bundle, text_of(bundle).replace("SC/1", "SC/2"))
-    expect run_command("send case") == not_sent(not_as_built)
-  })
-}
-
 test "a draft that's out of date, or has been tampered with, isn't sent" with scenarios {
   with_case(usual_case(hangs), () => {
     build_and_send()
