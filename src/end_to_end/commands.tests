@@ -2,7 +2,7 @@
 import json
 import server/scenarios { CommandResult, read_file, run_command, write_file }
 import ../main
-import ./case_files { CaseFile }
+import ./case_files { CaseFile, case_file, document }
 import ./disk { text_of }
 import ../reader
 
@@ -17,6 +17,11 @@ pub fn with_case(case: CaseFile, scene: fn()) {
 pub fn with_empty_disk(scene: fn()) { scenarios.run(main.main, autostart: false, scene) }
 
 pub fn write_case(case: CaseFile) { write_file("case/case.json", json.encode(case)) }
+
+// Writes a case file with a two-page document for each of these ids.
+pub fn list_documents(ids: Str) {
+  write_case(case_file("None.", ids.words().map(id => document(id, ["one", "two"]))))
+}
 
 pub fn build_and_send() {
   expect run_command(build_command).exit_code == 0
