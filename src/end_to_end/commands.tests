@@ -16,7 +16,9 @@ pub fn with_case(case: CaseFile, scene: fn()) {
 // The scene writes its own case file.
 pub fn with_empty_disk(scene: fn()) { scenarios.run(main.main, autostart: false, scene) }
 
-pub fn write_case(case: CaseFile) { write_file("case/case.json", json.encode(case)) }
+pub fn write_case(case: CaseFile, folder: Str = "case") {
+  write_file(folder + "/case.json", json.encode(case))
+}
 
 // Writes a case file with a two-page document for each of these ids.
 pub fn list_documents(ids: Str) {
