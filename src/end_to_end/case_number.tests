@@ -6,7 +6,7 @@ import ./commands {
   with_case, with_empty_disk, write_case,
 }
 import ./disk { text_of }
-import ../reader
+import ./reader
 
 const alder = "Alder v Secretary of State"
 

@@ -4,7 +4,7 @@ import server/scenarios { CommandResult, read_file, run_command, write_file }
 import ../main
 import ./case_files { CaseFile, case_file, document }
 import ./disk { text_of }
-import ../reader
+import ./reader
 
 pub const build_command = "build case --deadline 10s"
 

@@ -3,7 +3,7 @@ import server/scenarios { read_file, remove_file, run_command, write_file }
 import ./case_files { CaseFile, Script, case_file, converts, document, hangs, slow, usual_case }
 import ./commands { build_command, not_sent, report_on, with_case, with_empty_disk, write_case }
 import ./disk { text_of }
-import ../reader
+import ./reader
 
 // The usual appeal, with a citation of a page that the GP's letter doesn't have.
 fn mistyped_case() -> CaseFile {

@@ -5,7 +5,7 @@ import ./commands {
   build_and_send, build_command, fixed, not_sent, report_on, with_case, with_empty_disk, write_case,
 }
 import ./disk { text_of }
-import ../reader
+import ./reader
 
 test "a document that comes after sending is filed as suffixed pages" with scenarios {
   with_case(usual_case(hangs), () => {

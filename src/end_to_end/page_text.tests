@@ -7,7 +7,7 @@ import ./commands {
   with_empty_disk, write_case,
 }
 import ./disk { move, text_of }
-import ../reader
+import ./reader
 
 const answers = "             Yes   No\nWalk 20m?     X\nWalk 200m?          X\n"
 

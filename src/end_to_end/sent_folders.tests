@@ -7,7 +7,7 @@ import ./commands {
   with_empty_disk, write_case,
 }
 import ./disk { move, text_of }
-import ../reader
+import ./reader
 
 // Names that a person might choose, and names that mean something to the program.
 const folder_names: List<Text> = [

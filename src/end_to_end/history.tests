@@ -1,6 +1,7 @@
 // Random histories of an appeal, checked against a model that shares no code with the program.
 import random { Rng }
 import server/scenarios { read_file, run_command, write_file }
+import ./commands { with_empty_disk }
 import ./reader { Retirements, Row, Sheet }
 
 // A document. Each of its lines says where it belongs, as "d3v2i1l4" does: that's line 4 of item 1
@@ -363,7 +364,7 @@ fn without_numbers(printed: Str) -> Text {
 
 // Edits case/case.json, builds and perhaps sends, ten times over. A history that replaces and
 // withdraws documents is twice as long, since more of its edits are refused.
-pub fn follow(seed: Int, retires_documents: Bool = false, edits_number: Bool = false) {
+fn follow(seed: Int, retires_documents: Bool = false, edits_number: Bool = false) {
   var rng = random.new(seed), last_ready = CaseFile {}
   var sent: Model? = none, previous: Model? = none, sent_sheets = List<Sheet>()
   for _ in 0..if retires_documents { 20 } else { 10 } {
@@ -420,4 +421,26 @@ pub fn follow(seed: Int, retires_documents: Bool = false, edits_number: Bool = f
       if has_draft { (sent, sent_sheets) = (model, sheets) }
     }
   }
+}
+
+// A slow test gets few generated inputs, so these seeds are listed, and all of them always run.
+test "however the case file is edited, each verdict and bundle is the model's" with scenarios {
+  seed = each(0..500)
+  with_empty_disk(() => follow(seed))
+}
+
+test "new histories agree with the model, and `--for` tries more of them" (seed: u32)
+    with scenarios {
+  with_empty_disk(() => follow(seed))
+}
+
+test "histories that replace and withdraw documents agree with the model" with scenarios {
+  seed = each(0..300)
+  with_empty_disk(() => follow(seed, retires_documents: true))
+}
+
+test "histories that edit the case number agree with the model, and it moves no line or page"
+    with scenarios {
+  seed = each(0..150)
+  with_empty_disk(() => follow(seed, retires_documents: seed % 2 == 0, edits_number: true))
 }
