@@ -83,7 +83,7 @@ pub Appeal is Json
 pub type Piece = words(Text) | citation(Citation)
 
 // A citation of a whole document, or of some of its own pages, which count from 1.
-// Only one that's written with "old" may be of a document that's no longer relied on.
+// Only one that's written with "old" may be of a document that the case file replaces or withdraws.
 pub data Citation { id: Text, pages: Range? = none, is_old: Bool = false }
 pub data Range { from: PageInDocument, to: PageInDocument } where from <= to
 
@@ -137,12 +137,13 @@ pub fn Case.of(take appeal: Appeal) -> Case {
     }
   }
 
-  retired = retired_ids(appeal.documents, ids)
+  check_replaces_and_withdrawn(appeal.documents, ids)
   check_no_circle(appeal)
+  old_ids = ids_to_cite_as_old(appeal.documents)
 
   var paragraphs = List<List<Piece>>()
   for at, paragraph in appeal.argument {
-    paragraphs.push(split_paragraph(paragraph, ids, retired) catch e {
+    paragraphs.push(split_paragraph(paragraph, ids, old_ids) catch e {
       fail Invalid { why: "paragraph {at + 1} of the argument {e.why}" }
     })
   }
@@ -175,20 +176,15 @@ fn replacements(documents: [Document], ids: Set<Text>) -> Map<Text, Int> {
   positions
 }
 
-// The documents that the case file replaces or withdraws. It fails if one of them can't be.
-fn retired_ids(documents: [Document], ids: Set<Text>) -> Set<Text> {
+// Fails if the case file replaces or withdraws a document that can't be.
+fn check_replaces_and_withdrawn(documents: [Document], ids: Set<Text>) {
   claim if succeeds { keeps_essentials(documents) }
 
   replacement_at = replacements(documents, ids)
-  var retired = Set<Text>()
   for document in documents {
     id = document.id
-    if document.withdrawn {
-      if document.essential {
-        fail Invalid { why: "{id} is essential, so it can't be withdrawn" }
-      }
-
-      _ = retired.add(id)
+    if document.withdrawn and document.essential {
+      fail Invalid { why: "{id} is essential, so it can't be withdrawn" }
     }
 
     replacement = documents[replacement_at.get(id) else continue]
@@ -199,11 +195,19 @@ fn retired_ids(documents: [Document], ids: Set<Text>) -> Set<Text> {
     if document.essential and not replacement.essential {
       fail Invalid { why: "{id} is essential, so its replacement {replacement.id} has to be too" }
     }
+  }
+}
 
-    _ = retired.add(id)
+// The documents that the case file replaces or withdraws. That's more than a bundle may mark, since
+// a replacement can turn out to be a gap, and the argument is checked before anything converts.
+fn ids_to_cite_as_old(documents: [Document]) -> Set<Text> {
+  var ids = Set<Text>()
+  for document in documents {
+    if document.withdrawn { _ = ids.add(document.id) }
+    if document.replaces is some(id) { _ = ids.add(id) }
   }
 
-  retired
+  ids
 }
 
 // No document has two replacements, so a circle can only be entered from one of its own. Each link
@@ -221,7 +225,7 @@ fn check_no_circle(appeal: Appeal) {
   }
 }
 
-fn split_paragraph(paragraph: Str, ids: Set<Text>, retired: Set<Text>) -> List<Piece> {
+fn split_paragraph(paragraph: Str, ids: Set<Text>, old_ids: Set<Text>) -> List<Piece> {
   var pieces = List<Piece>(), rest = paragraph
   loop {
     (words, opened) = rest.cut('{')
@@ -238,7 +242,7 @@ fn split_paragraph(paragraph: Str, ids: Set<Text>, retired: Set<Text>) -> List<P
       fail Invalid { why: "cites {citation.id}, but no document has that id" }
     }
 
-    if retired.has(citation.id) and not citation.is_old {
+    if old_ids.has(citation.id) and not citation.is_old {
       fail Invalid {
         why: "cites {citation.id}, which the case file replaces or withdraws. "
           + "To mention it anyway, write \{old {inside}}",

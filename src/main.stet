@@ -63,7 +63,7 @@ claim before CaseFolder.save_explanation(_, _, kept) {
 }
 
 // A draft is only fixed once it has passed the last check, against what the folder held just then.
-claim before CaseFolder.mark_sent(_, draft) {
+claim before CaseFolder.record_as_sent(_, draft) {
   last CaseFolder.read_case returned case
     and last CaseFolder.last_sent returned sent
     and last sending.refusal(case, sent, draft) returned none
@@ -71,13 +71,13 @@ claim before CaseFolder.mark_sent(_, draft) {
 
 // Nobody is told to file an edition that a power cut could still undo.
 claim before announce_sent(_) {
-  CaseFolder.mark_sent returned _ or last CaseFolder.sync returned _
+  CaseFolder.record_as_sent returned _ or last CaseFolder.sync returned _
 }
 
 // The edition that they're told to file is the draft that has just been checked. Or else it's the
 // last one sent, and its bundle has just been read, and has exactly the pages that were fixed.
 claim before announce_sent(number) {
-  (last CaseFolder.mark_sent(_, draft) returned _ and number == draft.edition.number)
+  (last CaseFolder.record_as_sent(_, draft) returned _ and number == draft.edition.number)
     or (last CaseFolder.last_sent returned some(edition)
       and number == edition.number
       and last io.Folder.read returned printed
@@ -91,7 +91,7 @@ claim never uses files except [
   io.Folder.lock,
   io.Folder.sync,
   CaseFolder.replace_draft,
-  CaseFolder.mark_sent,
+  CaseFolder.record_as_sent,
   CaseFolder.finish_sending,
   CaseFolder.restore_last_sent_record,
   CaseFolder.recover_to_build,
@@ -205,7 +205,7 @@ fn send(path: Path) -> Answer {
     return refuse_to_send("{refusal.message}, so build it again")
   }
 
-  folder.mark_sent(draft)
+  folder.record_as_sent(draft)
   announce_sent(draft.edition.number)
 }
 

@@ -1,4 +1,5 @@
-// Which of a bundle's documents are no longer relied on. Their pages stay, so they're marked.
+// Which of a bundle's documents are no longer relied on. Their pages stay, so they're marked. The
+// case file only asks for a replacement or a withdrawal, and a mark says that it has taken effect.
 import ./appeal { Appeal, Document }
 import ./numbering { Bundle, Part }
 

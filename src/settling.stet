@@ -27,11 +27,11 @@ fn lay_out(plan: Plan, index: Pages, argument: Pages) -> Bundle {
   claim if plan.has_argument { result.holds(:argument(plan.edition), argument) }
 
   var bundle = copy plan.sent
-  mark = if plan.edition == 1 { "" } else { ", edition {plan.edition}" }
+  edition_label = if plan.edition == 1 { "" } else { ", edition {plan.edition}" }
   case_number = plan.case.appeal.case_number
   new_index = Content {
     part: :index(plan.edition),
-    title: "Index{mark}",
+    title: "Index{edition_label}",
     case_number,
     pages: index,
   }
@@ -40,7 +40,7 @@ fn lay_out(plan: Plan, index: Pages, argument: Pages) -> Bundle {
   if plan.has_argument {
     new_argument = Content {
       part: :argument(plan.edition),
-      title: "Argument{mark}",
+      title: "Argument{edition_label}",
       case_number,
       pages: argument,
     }

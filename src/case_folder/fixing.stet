@@ -2,7 +2,7 @@
 part of case_folder
 
 // The edition is fixed as soon as last-sent.json has it. If the rename is lost, `recover` makes it.
-pub fn CaseFolder.mark_sent(self, draft: Draft) {
+pub fn CaseFolder.record_as_sent(self, draft: Draft) {
   // So there's never a sent folder that could be moved away unnoticed.
   claim before CaseFolder.fix_draft(_, _) {
     last io.Folder.save(_, _, saved, _, _) returned _ and saved == draft.record
@@ -29,7 +29,7 @@ fn CaseFolder.can_save_status(self) -> Bool {
   @top.stat(in_draft(:status))?.kind is none | some(:file)
 }
 
-// Marks the draft as fixed, and gives it its name. last-sent.json has to have its record already.
+// Saves the draft's status as fixed, and renames it. last-sent.json has to have its record already.
 fn CaseFolder.fix_draft(self, number: Int) {
   // So there's never a sent folder that could be renamed unnoticed.
   claim before io.Folder.rename_new(_, _, _, _, _) {

@@ -2,7 +2,7 @@
 import random { Rng }
 import server/scenarios { read_file, run_command, write_file }
 import ./commands { with_empty_disk }
-import ./reader { Retirements, Row, Sheet }
+import ./reader { ExpectedMarks, Row, Sheet }
 
 // A document. Each of its lines says where it belongs, as "d3v2i1l4" does: that's line 4 of item 1
 // in version 2 of document 3.
@@ -145,7 +145,7 @@ fn CaseFile.change(edit self, edit rng: Rng) {
 }
 
 // Replaces or withdraws a document, or tries to take that back. Some of these edits are mistakes.
-fn CaseFile.retire(edit self, edit rng: Rng) {
+fn CaseFile.replace_or_withdraw(edit self, edit rng: Rng) {
   if @papers.is_empty() { return }
 
   at = rng.below(@papers.size)
@@ -235,7 +235,7 @@ fn Model.mark(self, id: Str) -> Text? {
   if @newest(id) is none { none } else { "replaced" }
 }
 
-fn Model.may_retire(self, sent: Model?, sent_sheets: [Sheet]) -> Bool {
+fn Model.allows_replaces_and_withdrawn(self, sent: Model?, sent_sheets: [Sheet]) -> Bool {
   for paper in @case.papers {
     if paper.withdrawn and paper.sheets_among(sent_sheets).is_empty() { return false }
     if paper.replaces is some(id) and not (sent is some(last) and last.pages.has(id)) {
@@ -251,8 +251,8 @@ fn Model.may_retire(self, sent: Model?, sent_sheets: [Sheet]) -> Bool {
   })
 }
 
-fn Model.retirements(self, sent: Model?, sheets: [Sheet]) -> Retirements {
-  var expected = Retirements {}
+fn Model.expected_marks(self, sent: Model?, sheets: [Sheet]) -> ExpectedMarks {
+  var expected = ExpectedMarks {}
   for paper in @case.papers.sorted_by(paper => paper.sheets_among(sheets)[0].order()) {
     found = paper.sheets_among(sheets)
     note: Text = if paper.withdrawn {
@@ -364,18 +364,18 @@ fn without_numbers(printed: Str) -> Text {
 
 // Edits case/case.json, builds and perhaps sends, ten times over. A history that replaces and
 // withdraws documents is twice as long, since more of its edits are refused.
-fn follow(seed: Int, retires_documents: Bool = false, edits_number: Bool = false) {
+fn follow(seed: Int, replaces_and_withdraws: Bool = false, edits_number: Bool = false) {
   var rng = random.new(seed), last_ready = CaseFile {}
   var sent: Model? = none, previous: Model? = none, sent_sheets = List<Sheet>()
-  for _ in 0..if retires_documents { 20 } else { 10 } {
+  for _ in 0..if replaces_and_withdraws { 20 } else { 10 } {
     // Edits that stopped the last build are undone, or most histories would get no further.
     var case = copy last_ready
     while case.next_id <= 3 { case.add_paper(edit rng) }
     for _ in 0..=rng.below(3) { case.change(edit rng) }
-    if retires_documents and sent is not none {
+    if replaces_and_withdraws and sent is not none {
       // Half the time these are the only edits.
       if rng.below(2) == 0 { case = copy last_ready }
-      for _ in 0..=rng.below(2) { case.retire(edit rng) }
+      for _ in 0..=rng.below(2) { case.replace_or_withdraw(edit rng) }
     }
 
     if edits_number and rng.below(2) == 0 { case.number = random_number(edit rng) }
@@ -390,7 +390,7 @@ fn follow(seed: Int, retires_documents: Bool = false, edits_number: Bool = false
     }
 
     model = Model(case, sent, sent_sheets, previous)
-    is_ready = model.is_ready(sent) and model.may_retire(sent, sent_sheets)
+    is_ready = model.is_ready(sent) and model.allows_replaces_and_withdrawn(sent, sent_sheets)
     has_draft = is_ready and not (sent is some(last) and not model.adds_to(last, sent_sheets))
     previous = model
 
@@ -402,9 +402,9 @@ fn follow(seed: Int, retires_documents: Bool = false, edits_number: Bool = false
     sheets = if printed is some(text) { reader.sheets(text) } else { copy sent_sheets }
     if is_ready {
       reader.expect_numbering(sheets, sent_sheets)
-      retirements = model.retirements(sent, sheets)
-      reader.expect_indexes(sheets, retirements)
-      reader.expect_filing_list(result.stdout, sheets, sent_sheets, retirements)
+      marks = model.expected_marks(sent, sheets)
+      reader.expect_indexes(sheets, marks)
+      reader.expect_filing_list(result.stdout, sheets, sent_sheets, marks)
       model.expect_documents_and_citations(sheets)
       if sent is none {
         case.expect_order(sheets)
@@ -436,11 +436,11 @@ test "new histories agree with the model, and `--for` tries more of them" (seed:
 
 test "histories that replace and withdraw documents agree with the model" with scenarios {
   seed = each(0..300)
-  with_empty_disk(() => follow(seed, retires_documents: true))
+  with_empty_disk(() => follow(seed, replaces_and_withdraws: true))
 }
 
 test "histories that edit the case number agree with the model, and it moves no line or page"
     with scenarios {
   seed = each(0..150)
-  with_empty_disk(() => follow(seed, retires_documents: seed % 2 == 0, edits_number: true))
+  with_empty_disk(() => follow(seed, replaces_and_withdraws: seed % 2 == 0, edits_number: true))
 }

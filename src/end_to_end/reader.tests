@@ -108,13 +108,13 @@ fn replacement(all: [Sheet], title: Str) -> List<Sheet> {
 }
 
 // What should be said of replacements and withdrawals.
-pub data Retirements {
+pub data ExpectedMarks {
   notes: Map<Text, Text> = Map(),  // in the newest index, by the row's title
   listed: List<Row> = [],          // under "No longer relied on"
 }
 
 // Follows each row of each index. The newest lists every sheet, and says which have been replaced.
-pub fn expect_indexes(all: [Sheet], retirements: Retirements = Retirements {}) {
+pub fn expect_indexes(all: [Sheet], marks: ExpectedMarks = ExpectedMarks {}) {
   titles = Set.of(all.map(sheet => sheet.title).filter(title => title.starts_with("Index")))
   expect not titles.is_empty()
   for index in titles {
@@ -129,7 +129,7 @@ pub fn expect_indexes(all: [Sheet], retirements: Retirements = Retirements {}) {
 
       newer = replacement(all, title)
       if newer.is_empty() {
-        expect note == retirements.notes.get(title)
+        expect note == marks.notes.get(title)
       } else {
         expect note == "Replaced by {in_words(newer)}." and turn_to(all, span(newer)) == newer
       }
@@ -144,11 +144,11 @@ pub fn expect_filing_list(
   list: Str,
   all: [Sheet],
   sent: [Sheet],
-  retirements: Retirements = Retirements {},
+  marks: ExpectedMarks = ExpectedMarks {},
 ) {
   (changes, gap_list) = list.cut_text("\nGaps\n")
-  (to_file, retired) = changes.cut_text("\nNo longer relied on\n")
-  expect rows(lines_of(retired else "")) == retirements.listed
+  (to_file, marked) = changes.cut_text("\nNo longer relied on\n")
+  expect rows(lines_of(marked else "")) == marks.listed
 
   var filed = List<Sheet>()
   for row in rows(lines_of(to_file.cut_text("\n\n").1 else "")) {
@@ -166,13 +166,13 @@ pub fn expect_filing_list(
   gaps = all.filter(
     sheet => sheet.title.starts_with("GAP: ")
       and replacement(all, sheet.title).is_empty()
-      and not retirements.notes.has(sheet.title)
+      and not marks.notes.has(sheet.title)
   )
-  marks = rows(lines_of(gap_list else ""))
-  expect marks.map(row => row.numbers) == gaps.map(sheet => sheet.number)
+  gap_rows = rows(lines_of(gap_list else ""))
+  expect gap_rows.map(row => row.numbers) == gaps.map(sheet => sheet.number)
 
   // In these tests, a document's title begins with its id.
-  for at, row in marks {
+  for at, row in gap_rows {
     expect gaps[at].title.starts_with("GAP: {row.text.cut(':').0} ")
   }
 

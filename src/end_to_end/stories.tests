@@ -59,8 +59,8 @@ fn expect_references(sheets: [Sheet], filing_list: Str, id: Str, story: Story, i
     gaps = sheets.filter(sheet => sheet.title == "GAP: {id} (form)")
     expect own.is_empty() and gaps.size == 1
     expect index.contains(" {gaps[0].number} GAP: {id} (form) ")
-    mark = "[missing: see the gap at page {gaps[0].number}]"
-    expect argument.contains(" {cited} is at {mark}, and {id} is at {mark}. ")
+    missing = "[missing: see the gap at page {gaps[0].number}]"
+    expect argument.contains(" {cited} is at {missing}, and {id} is at {missing}. ")
     expect filing_list.words().list().join(" ").contains(" {gaps[0].number} {id}: ")
   }
 }
