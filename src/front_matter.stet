@@ -1,6 +1,6 @@
 // The index and the argument. Both print page numbers, so both are written from a numbered bundle.
 import ./appeal { Case, Piece }
-import ./marking { Marks }
+import ./marking { Marking, Marks }
 import ./numbering { Bundle, Content, Pages, Part }
 import ./planning
 import ./references
@@ -41,44 +41,38 @@ fn Note.in_words(self, bundle: Bundle) -> Text {
 }
 
 // What the notes need to know of each document, by its id, so that no row searches the case file.
-data Facts {
-  labels: Map<Text, Text>,
-  marks: Marks,
-  newest_versions: Map<Text, Int>,
-  earlier_versions: Map<Text, Text>,
-}
+data Facts { labels: Map<Text, Text>, marking: Marking, earlier_versions: Map<Text, Text> }
 
 fn Facts.new(case: Case, bundle: Bundle) -> Facts {
   claim every id: Text {
-    result.marks.get(id) == marking.mark_of(id, case.appeal, bundle)
+    result.marking.by_id.get(id) == marking.mark_of(id, case.appeal, bundle)
   }
 
   Facts {
     labels: Map.of(case.appeal.documents, document => (document.id, document.label())),
-    marks: marking.marks(case.appeal, bundle),
-    newest_versions: marking.newest_versions(case.appeal, bundle),
+    marking: Marking(case.appeal, bundle),
     earlier_versions: case.appeal.earlier_versions(),
   }
 }
 
 fn Facts.note_on(self, content: Content, bundle: Bundle) -> Note? {
   claim if content.part is :document(id) {
-    (result is some(:withdrawn)) == (@marks.get(id) == :withdrawn)
-      and (result is some(:replaced_by(_))) == (@marks.get(id) == :replaced)
+    (result is some(:withdrawn)) == (@marking.by_id.get(id) == :withdrawn)
+      and (result is some(:replaced_by(_))) == (@marking.by_id.get(id) == :replaced)
   }
 
   claim if content.part is :gap(id) {
-    (result is some(:withdrawn)) == (@marks.get(id) == :withdrawn and not bundle.has(:document(id)))
+    (result is some(:withdrawn))
+      == (@marking.by_id.get(id) == :withdrawn and not bundle.has(:document(id)))
   }
 
-  mark = marking.mark_on(content.part, bundle, @marks)
+  mark = @marking.mark_on(content.part, bundle)
   if mark == :withdrawn { return :withdrawn }
 
   match content.part {
     :index(_) => overtaken(content.part, bundle, part => part is :index(_))
     :argument(_) => overtaken(content.part, bundle, part => part is :argument(_))
-    :document(id) if mark == :replaced =>
-      :replaced_by(@newest_versions.get(id) else panic("a replaced document has a newest version"))
+    :document(id) if mark == :replaced => :replaced_by(@marking.replaced_by(id))
     :document(id) => {
       earlier = try @earlier_versions.get(id)
       :in_place_of(

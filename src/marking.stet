@@ -44,18 +44,35 @@ pub fn marks_given(appeal: Appeal, has: fn(Part) -> Bool) -> Marks {
   found
 }
 
+// What the index and the filing list say of a bundle that has been laid out.
+pub type Marking {
+  pub readonly by_id: Marks,
+  newest_at: Map<Text, Int>,  // by the id of each replaced document
+}
+
+pub fn Marking.new(appeal: Appeal, bundle: Bundle) -> Marking {
+  claim every id: Text { result.by_id.get(id) == mark_of(id, appeal, bundle) }
+
+  by_id = marks(appeal, bundle)
+  newest_at = newest_versions(appeal, bundle, by_id)
+  Marking { by_id, newest_at }
+}
+
 // A document's mark goes on its own pages, or on its gap sheet if it has none.
-pub fn mark_on(part: Part, bundle: Bundle, by_id: Marks) -> Mark? {
+pub fn Marking.mark_on(self, part: Part, bundle: Bundle) -> Mark? {
   match part {
-    :document(id) => by_id.get(id)
-    :gap(id) => if by_id.has(id) and not bundle.has(:document(id)) { by_id.get(id) } else { none }
+    :document(id) => @by_id.get(id)
+    :gap(id) => if @by_id.has(id) and not bundle.has(:document(id)) { @by_id.get(id) } else { none }
     :index(_) | :argument(_) => none
   }
 }
 
-// The position of each replaced document's newest version, by the replaced one's id.
-pub fn newest_versions(appeal: Appeal, bundle: Bundle) -> Map<Text, Int> {
-  by_id = marks(appeal, bundle)
+// The position in the bundle of a replaced document's newest version.
+pub fn Marking.replaced_by(self, id: Str) -> Int {
+  @newest_at.get(id) else panic("a replaced document has a newest version")
+}
+
+fn newest_versions(appeal: Appeal, bundle: Bundle, by_id: Marks) -> Map<Text, Int> {
   var links = appeal.earlier_versions(), newest = Map<Text, Int>()
   for at, section in bundle.sections {
     :document(id) = section.content.part else continue

@@ -1,7 +1,7 @@
 // What the clinic reads at the deadline: the filing list, or why there isn't one.
 import ./appeal { Case }
 import ./conversion { Outcome }
-import ./marking
+import ./marking { Marking }
 import ./numbering { Bundle }
 import ./planning { Edition }
 import ./references
@@ -40,17 +40,16 @@ pub fn filing_list(
 
 fn newly_marked(sent: Edition, next: Edition) -> List<Text> {
   was = marking.marks(sent.appeal, sent.bundle)
-  now = marking.marks(next.appeal, next.bundle)
-  newest = marking.newest_versions(next.appeal, next.bundle)
+  now = Marking(next.appeal, next.bundle)
   var rows = List<(Text, Text)>()
   for at, section in next.bundle.sections {
-    mark = marking.mark_on(section.content.part, next.bundle, now) else continue
+    mark = now.mark_on(section.content.part, next.bundle) else continue
     if section.content.part is :document(id) | :gap(id) and not was.has(id) {
       fate: Text = match mark {
         :withdrawn => "withdrawn"
         :replaced => {
-          version = newest.get(id) else panic("a replaced document has a newest version")
-          "replaced by {typeset.unbroken(references.whole(next.bundle, version).in_words())}"
+          newest = references.whole(next.bundle, now.replaced_by(id))
+          "replaced by {typeset.unbroken(newest.in_words())}"
         }
       }
 
