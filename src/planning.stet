@@ -188,8 +188,7 @@ spec fn adds_only_awaited(exhibits: [Exhibit], case: Case, sent: Edition?) -> Bo
   }
 }
 
-// A replacement goes behind the document that it replaces. Any other goes behind its own gap sheet,
-// or else behind the one before it in the case file, not counting replacements.
+// The pages or the gap sheet of each awaited document, unless that sheet has been sent already.
 fn new_exhibits(case: Case, sent: Edition?, outcomes: Map<Text, Outcome>) -> List<Exhibit> {
   spec bundle = sent?.bundle else Bundle.new()
   claim every document in case.appeal.documents {
@@ -200,7 +199,7 @@ fn new_exhibits(case: Case, sent: Edition?, outcomes: Map<Text, Outcome>) -> Lis
   claim adds_only_awaited(result, case, sent)
   claim every exhibit in result { exhibit.content.case_number == case.appeal.case_number }
 
-  var exhibits = List<Exhibit>(), previous = Part.argument(1)
+  var exhibits = List<Exhibit>()
   for at, document in case.appeal.documents {
     invariant every exhibit in exhibits {
       every later in at..case.appeal.documents.size {
@@ -209,31 +208,37 @@ fn new_exhibits(case: Case, sent: Edition?, outcomes: Map<Text, Outcome>) -> Lis
       }
     }
 
-    if was_sent(:document(document.id), sent) {
-      if document.replaces is none { previous = :document(document.id) }
-      continue
-    }
+    if not is_awaited(document, sent) { continue }
+    content = content_of(document, outcome_of(document, outcomes), case.appeal.case_number)
+    if was_sent(content.part, sent) { continue }
 
-    var latest = if was_sent(:gap(document.id), sent) { Part.gap(document.id) } else { previous }
-    if is_awaited(document, sent) {
-      content = content_of(document, outcome_of(document, outcomes), case.appeal.case_number)
-      if not was_sent(content.part, sent) {
-        exhibits.push(Exhibit { content, follows: replaced_part(document, sent) else latest })
-        latest = content.part
-      }
-    }
-
-    if document.replaces is none { previous = latest }
+    follows = part_to_follow(document, case.appeal.documents[..at], sent, outcomes)
+    exhibits.push(Exhibit { content, follows })
   }
 
   exhibits
 }
 
-// The sent pages that a document replaces. A replacement that has none makes the bundle not ready,
-// but is still laid out, so that its citations can be checked.
-fn replaced_part(document: Document, sent: Edition?) -> Part? {
-  part = Part.document(try document.replaces)
-  if was_sent(part, sent) { part } else { none }
+// A replacement goes behind the document that it replaces. Any other goes behind its own gap sheet,
+// or else behind the last of the `earlier` ones in the case file, not counting replacements.
+fn part_to_follow(
+  document: Document,
+  earlier: [Document],
+  sent: Edition?,
+  outcomes: Map<Text, Outcome>,
+) -> Part {
+  // Replacing what hasn't been sent makes the bundle not ready, but it's still laid out, so that
+  // its citations can be checked.
+  if document.replaces is some(id) and was_sent(:document(id), sent) { return :document(id) }
+  if was_sent(:gap(document.id), sent) { return :gap(document.id) }
+
+  previous = earlier.last_where(other => other.replaces is none) else return :argument(1)
+  if will_have_pages(previous, sent, outcomes) { :document(previous.id) } else { :gap(previous.id) }
+}
+
+fn will_have_pages(document: Document, sent: Edition?, outcomes: Map<Text, Outcome>) -> Bool {
+  if is_awaited(document, sent) { return outcome_of(document, outcomes) is :converted(_) }
+  was_sent(:document(document.id), sent)
 }
 
 // A document's pages, or else the sheet that marks its gap.
