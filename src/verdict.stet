@@ -30,15 +30,42 @@ pub type Problem =
 pub fn decide(case: Case, sent: Edition?, outcomes: Map<Text, Outcome>) -> Verdict {
   proved require if sent is some(last) { last.is_sound() }
 
+  // --- The edition ---
+
+  // It's the next edition, and is made from today's case file.
+  claim if result is :ready(settled) {
+    settled.edition.appeal == case.appeal and settled.edition.number == (sent?.number else 0) + 1
+  }
+
   // No part is in the bundle twice, and the next run will accept this edition's record.
   claim if result.bundle() is some(bundle) { bundle.has_each_part_once() }
   claim if result is :ready(settled) { settled.edition.is_sound() }
+
+  // Each part that hasn't been sent, and so is on the filing list, has today's case number.
+  claim if result is :ready(settled) {
+    every section in settled.edition.bundle.sections {
+      was_sent(section.content.part, sent) or section.content.case_number == case.appeal.case_number
+    }
+  }
+
+  // --- Which documents it has ---
 
   // Unless it says "not ready", no essential document is missing, and no other is missing unmarked.
   claim if result.bundle() is some(bundle) {
     every document in case.appeal.documents {
       bundle.has(:document(document.id))
         or (not document.essential and bundle.has(:gap(document.id)))
+    }
+  }
+
+  // Each later version of an essential document is there too, and none of them is withdrawn.
+  claim if result.bundle() is some(bundle) {
+    every document in case.appeal.documents {
+      if document.essential {
+        not document.withdrawn and every newer in case.appeal.documents {
+          if newer.replaces == document.id { newer.essential and bundle.has(:document(newer.id)) }
+        }
+      }
     }
   }
 
@@ -53,20 +80,20 @@ pub fn decide(case: Case, sent: Edition?, outcomes: Map<Text, Outcome>) -> Verdi
     }
   }
 
+  // --- What has been sent ---
+
+  // Every sent page keeps its number and its words, and every new one has a suffix.
   claim if result is :ready(settled) and sent is some(last) {
     settled.edition.bundle.only_adds_to(last.bundle)
   }
 
-  claim if result is :ready(settled) {
-    settled.edition.appeal == case.appeal and settled.edition.number == (sent?.number else 0) + 1
-  }
+  // Nobody cites today's text of a document while the tribunal has another.
+  claim if result is not :not_ready(_) and sent is some(last) { keeps_sent_documents(case, last) }
 
-  // Each part that hasn't been sent, and so is on the filing list, has today's case number.
-  claim if result is :ready(settled) {
-    every section in settled.edition.bundle.sections {
-      was_sent(section.content.part, sent) or section.content.case_number == case.appeal.case_number
-    }
-  }
+  // No replacement or withdrawal that has been sent is undone or altered.
+  claim if result is not :not_ready(_) and sent is some(last) { keeps_sent_marks(case, last) }
+
+  // --- References ---
 
   // The new index, and any new argument, are the ones written from the bundle's final numbers.
   claim if result is :ready(Settled { edition: Edition { number, bundle, .. }, .. }) {
@@ -94,19 +121,7 @@ pub fn decide(case: Case, sent: Edition?, outcomes: Map<Text, Outcome>) -> Verdi
       }
   }
 
-  // Nobody cites today's text of a document while the tribunal has another.
-  claim if result is not :not_ready(_) and sent is some(last) { keeps_sent_documents(case, last) }
-
-  // Each later version of an essential document is there too, and none of them is withdrawn.
-  claim if result.bundle() is some(bundle) {
-    every document in case.appeal.documents {
-      if document.essential {
-        not document.withdrawn and every newer in case.appeal.documents {
-          if newer.replaces == document.id { newer.essential and bundle.has(:document(newer.id)) }
-        }
-      }
-    }
-  }
+  // --- Replacing and withdrawing ---
 
   // Only what has been sent is replaced or withdrawn, and a withdrawn gap is never filled.
   claim if result.bundle() is some(bundle) {
@@ -117,8 +132,6 @@ pub fn decide(case: Case, sent: Edition?, outcomes: Map<Text, Outcome>) -> Verdi
         }
     }
   }
-
-  claim if result is not :not_ready(_) and sent is some(last) { keeps_sent_marks(case, last) }
 
   // No mark changes without a new index, nor a cited one without a new argument.
   claim if result is :nothing_new(last) {
@@ -215,14 +228,25 @@ fn altered_documents(case: Case, sent: Edition) -> List<Problem> {
     now = case.appeal.documents.first_where(document => document.id == was.id)
       else return Problem.removed_after_sending(was.id)
 
-    is_changed = (has_pages and not prints_the_same(was, now))
-      or (has_pages and was.replaces is not none and now.replaces != was.replaces)
-      or (was.withdrawn and not now.withdrawn)
-    if is_changed { Problem.changed_after_sending(was.id) } else { none }
+    changed = Problem.changed_after_sending(was.id)
+    if undoes_withdrawal(was, now) { return changed }
+
+    // A gap may still be rewritten, or be made to replace something else.
+    if not has_pages { return none }
+    if alters_pages(was, now) or alters_replacement(was, now) { changed } else { none }
   })
 }
 
-fn prints_the_same(a: Document, b: Document) -> Bool { a.label() == b.label() and a.text == b.text }
+fn undoes_withdrawal(was: Document, now: Document) -> Bool { was.withdrawn and not now.withdrawn }
+
+fn alters_pages(was: Document, now: Document) -> Bool {
+  now.label() != was.label() or now.text != was.text
+}
+
+// A sent document that replaced nothing may still gain `replaces`.
+fn alters_replacement(was: Document, now: Document) -> Bool {
+  was.replaces is not none and now.replaces != was.replaces
+}
 
 spec fn may_take_effect(document: Document, sent: Edition?) -> Bool {
   (if document.replaces is some(id) { was_sent(:document(id), sent) })
