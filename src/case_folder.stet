@@ -9,7 +9,7 @@ import io
 import json { Json }
 import system
 import ./appeal { Case }
-import ./conversion { Failures }
+import ./conversion { Failures, Outcome }
 import ./keeping { Kept }
 import ./messages { Messages }
 import ./planning { Edition }
@@ -20,7 +20,7 @@ import ./typeset
 
 part case_folder/reading, case_folder/links
 part case_folder/sent, case_folder/fixing, case_folder/recovery
-part case_folder/draft
+part case_folder/draft, case_folder/conversions
 
 // An open folder, which no other run can use until this is dropped. Its path may come to mean
 // another appeal's folder at any time, so every file is reached through `top`.

@@ -25,18 +25,6 @@ pub fn Kept.among(case: Case, outcomes: Map<Text, Outcome>) -> Kept {
   kept
 }
 
-// A ready draft's record has every document that was converted, unless one was converted for a gap
-// that has since been withdrawn. That can be taken back until it's sent, so the pages are kept.
-pub fn Kept.needed_beside(draft: Edition, case: Case, outcomes: Map<Text, Outcome>) -> Kept? {
-  leaves_some_out = case.appeal.documents.any(document => {
-    document.withdrawn
-      and outcomes.has(document.id)
-      and not draft.bundle.has(:document(document.id))
-  })
-
-  if leaves_some_out { Kept.among(case, outcomes) } else { none }
-}
-
 pub fn Kept.in_draft(draft: Edition) -> Kept {
   var kept = Kept { lines_per_page: draft.appeal.lines_per_page }
   for section in draft.bundle.sections {

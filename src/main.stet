@@ -7,9 +7,8 @@ import system
 import tasks
 import ./appeal { Case, Document }
 import ./case_folder { CaseFolder }
-import ./conversion { Converter, Failures, Outcome }
+import ./conversion { Converter, Outcome }
 import ./deadline
-import ./keeping { Kept }
 import ./messages { Messages }
 import ./planning
 import ./report
@@ -48,7 +47,7 @@ claim before CaseFolder.last_sent(_) {
 }
 
 // A draft is the edition that `decide` made of what the folder held, with its own filing list.
-claim before CaseFolder.save_ready(_, edition, _, filing_list, _) {
+claim before CaseFolder.save_ready(_, edition, filing_list, _, _) {
   last CaseFolder.read_case returned case
     and last CaseFolder.last_sent returned sent
     and last verdict.decide(case, sent, _) returned :ready(settled)
@@ -56,10 +55,13 @@ claim before CaseFolder.save_ready(_, edition, _, filing_list, _) {
     and last report.filing_list(case, sent, settled, _) returned filing_list
 }
 
-// A draft with no bundle keeps all the conversions that its verdict was reached on.
-claim before CaseFolder.save_explanation(_, _, kept) {
+// Either kind of draft is saved with all the conversions that its verdict was reached on.
+claim before CaseFolder.save_ready(_, _, _, case, outcomes) {
   last verdict.decide(case, _, outcomes) returned _
-    and last Kept.among(case, outcomes) returned kept
+}
+
+claim before CaseFolder.save_explanation(_, _, case, outcomes) {
+  last verdict.decide(case, _, outcomes) returned _
 }
 
 // A draft is only fixed once it has passed the last check, against what the folder held just then.
@@ -127,7 +129,7 @@ fn build(path: Path, options: Build) -> Answer {
   folder.recover_to_build()
   case = folder.read_case()
   sent = folder.last_sent()
-  var outcomes = kept_outcomes(folder, case)
+  var outcomes = folder.kept_outcomes(case)
   waiting = planning.awaited_documents(case, sent).filter(document => not outcomes.has(document.id))
   new_outcomes = with Converter = StandIn {} {
     conversion.convert_all(
@@ -145,18 +147,17 @@ fn build(path: Path, options: Build) -> Answer {
   answer = match verdict.decide(case, sent, outcomes) {
     :ready(settled) => {
       filing_list = report.filing_list(case, sent, settled, outcomes)
-      kept = Kept.needed_beside(settled.edition, case, outcomes)
-      folder.save_ready(settled.edition, Failures.among(outcomes), filing_list, kept)
+      folder.save_ready(settled.edition, filing_list, case, outcomes)
       Answer { exit_code: 0, text: filing_list }
     }
     :nothing_new(last) => {
       explanation = report.nothing_new(case, last, outcomes)
-      folder.save_explanation(explanation, Kept.among(case, outcomes))
+      folder.save_explanation(explanation, case, outcomes)
       Answer { exit_code: 0, text: explanation }
     }
     :not_ready(problems) => {
       explanation = report.explanation(case, problems)
-      folder.save_explanation(explanation, Kept.among(case, outcomes))
+      folder.save_explanation(explanation, case, outcomes)
       Answer { exit_code: exit_not_ready, text: explanation }
     }
   }
@@ -167,16 +168,6 @@ fn build(path: Path, options: Build) -> Answer {
   }
 
   answer
-}
-
-// A draft that can't be read mustn't stop the build that replaces it.
-fn kept_outcomes(folder: CaseFolder, case: Case) -> Map<Text, Outcome> {
-  kept = folder.kept() catch e {
-    Messages.add("bundle: not using the last draft: {e}")
-    return Map()
-  }
-
-  (kept else return Map()).outcomes_for(case)
 }
 
 fn note_outcome(document: Document, outcome: Outcome) {

@@ -3,17 +3,6 @@ part of case_folder
 
 pub fn CaseFolder.has_draft(self) -> Bool { @top.exists("draft") }
 
-// The last build's conversions, or none if there's no draft. What isn't an ordinary file doesn't
-// count, since the build will set it aside.
-pub fn CaseFolder.kept(self) -> Kept? {
-  saved = @read_if_ordinary(in_draft(:kept)) else {
-    record = try @read_if_ordinary(in_draft(:record))
-    return Kept.in_draft(decode_edition(record, in_draft(:record)))
-  }
-
-  decode<Kept>(saved, in_draft(:kept))
-}
-
 // Returns none if there's no draft, or if it has no bundle to file.
 pub fn CaseFolder.ready_draft(self) -> Draft? {
   record = try @read_if_there(in_draft(:record))
@@ -35,34 +24,40 @@ fn CaseFolder.drafted_failures(self) -> Failures {
 pub fn CaseFolder.save_ready(
   self,
   edition: Edition,
-  failures: Failures,
   filing_list: Str,
-  kept: Kept?,
+  case: Case,
+  outcomes: Map<Text, Outcome>,
 ) {
   bundle = typeset.print_bundle(edition.bundle)
   record = json.encode(edition)
-  reasons = json.encode(failures)
+  reasons = json.encode(Failures.among(outcomes))
   unsent = Status.unsent(edition.number).line()
-  pages = kept.map(conversions => json.encode(conversions))
-  var files: List<(DraftFile, Str)> = [
+  files: List<(DraftFile, Str)> = [
     (:bundle, bundle),
     (:filing_list, filing_list),
     (:record, record),
     (:failures, reasons),
     (:status, unsent),
   ]
-  if pages is some(text) { files.push((:kept, text)) }
-  @replace_draft(files)
+  @replace_draft(files, kept_pages_for(edition, case, outcomes))
 }
 
 // This takes away any earlier draft's bundle, so that nobody files it by mistake. Its
 // conversions are replaced in the same step, so no interruption can lose them.
-pub fn CaseFolder.save_explanation(self, explanation: Str, kept: Kept) {
-  pages = json.encode(kept)
-  @replace_draft([(:explanation, explanation), (:kept, pages)])
+pub fn CaseFolder.save_explanation(
+  self,
+  explanation: Str,
+  case: Case,
+  outcomes: Map<Text, Outcome>,
+) {
+  claim before CaseFolder.replace_draft(_, _, kept) {
+    last Kept.among(case, outcomes) returned all and kept == all
+  }
+
+  @replace_draft([(:explanation, explanation)], kept_pages_for(none, case, outcomes))
 }
 
-fn CaseFolder.replace_draft(self, files: [(DraftFile, Str)]) {
+fn CaseFolder.replace_draft(self, files: [(DraftFile, Str)], kept: Kept?) {
   claim never uses files except [
     files.read,
     CaseFolder.set_aside_other_files,
@@ -70,6 +65,7 @@ fn CaseFolder.replace_draft(self, files: [(DraftFile, Str)]) {
     file_trees.TreeWriter.add_file,
   ]
 
+  kept_pages = kept.map(conversions => json.encode(conversions))
   @set_aside_other_files()
   options = system.TreeOptions {
     max_total_bytes: Size.largest(),
@@ -79,6 +75,9 @@ fn CaseFolder.replace_draft(self, files: [(DraftFile, Str)]) {
 
   file_trees.save_tree_in_with(@top, "draft", options, (edit tree) => {
     for (file, text) in files { tree.add_file(file.file_name, fill: add => add(text)) }
+    if kept_pages is some(text) {
+      tree.add_file(DraftFile.kept.file_name, fill: add => add(text))
+    }
   }) catch e {
     // A move to another disk removes the folder that's open.
     if @has_moved() { fail error.other("the appeal's folder has moved") }
