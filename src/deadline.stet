@@ -1,13 +1,36 @@
 // Filing time, and how much of the time until then the converters get.
+import error
 import time
 
+// Filing time, which is `length` after `start` on a clock that can't be set.
+pub type Deadline { start: MonotonicTime, length: Duration }
+
+// Starts the clock. `option` is what the command line gave.
+pub fn Deadline.new(option: Str) -> Deadline {
+  length = time_until(option, Clock.now())
+    else fail error.other("--deadline has to be like 90s or 2027-03-01T16:00:00Z")
+  if length <= 0s { fail error.other("the deadline has already passed") }
+
+  Deadline { start: Clock.monotonic(), length }
+}
+
+pub fn Deadline.time_until_cutoff(self) -> Duration { time_for_converters(@length) - @elapsed() }
+
+// Returns none unless the deadline has passed.
+pub fn Deadline.overrun(self) -> Duration? {
+  late = @elapsed() - @length
+  if late > 0s { late } else { none }
+}
+
+fn Deadline.elapsed(self) -> Duration { Clock.monotonic() - @start }
+
 // Reads a length of time such as 90s, or an RFC 3339 time. The result is negative if that's past.
-pub fn time_until(deadline: Str, now: Moment) -> Duration? {
+fn time_until(deadline: Str, now: Moment) -> Duration? {
   time.parse_duration(deadline) else try time.parse(deadline) - now
 }
 
 // The last tenth of the time, up to 10 s, is kept for settling the numbers and saving the bundle.
-pub fn time_for_converters(time_left: Duration) -> Duration { time_left - min(time_left / 10, 10s) }
+fn time_for_converters(time_left: Duration) -> Duration { time_left - min(time_left / 10, 10s) }
 
 test "a deadline is a length of time, or a time with its zone" {
   now = time.parse("2027-03-01T15:00:00Z") else panic("that is a time")

@@ -1,16 +1,15 @@
 // bundle build FOLDER --deadline WHEN [--converters N] [--attempt-limit TIME]
 // bundle send FOLDER
 import cli
-import error
 import io
 import system
 import tasks
 import ./appeal { Case, Document }
 import ./case_folder { CaseFolder }
 import ./conversion { Converter, Outcome }
-import ./deadline
+import ./deadline { Deadline }
 import ./messages { Messages }
-import ./planning
+import ./planning { Edition }
 import ./report
 import ./sending
 import ./stand_in { StandIn }
@@ -100,6 +99,7 @@ claim never uses files except [
 ]
 
 const exit_not_ready: u8 = 1
+const exit_not_sent: u8 = 1
 const exit_trouble: u8 = 2
 
 // How a run ends. `text` is for standard output.
@@ -120,31 +120,60 @@ fn build(path: Path, options: Build) -> Answer {
     CaseFolder.save_ready returned _ or CaseFolder.save_explanation returned _
   }
 
-  time_left = deadline.time_until(options.deadline, Clock.now())
-    else fail error.other("--deadline has to be like 90s or 2027-03-01T16:00:00Z")
-  if time_left <= 0s { fail error.other("the deadline has already passed") }
-  start = Clock.monotonic()
-
+  deadline = Deadline(options.deadline)
   folder = case_folder.open_to_build(path)
   folder.recover_to_build()
   case = folder.read_case()
   sent = folder.last_sent()
+
   var outcomes = folder.kept_outcomes(case)
   waiting = planning.awaited_documents(case, sent).filter(document => not outcomes.has(document.id))
-  new_outcomes = with Converter = StandIn {} {
+  new_outcomes = convert(waiting, case.appeal.lines_per_page, options, deadline)
+  for id, outcome in take new_outcomes { outcomes[id] = outcome }
+
+  answer = save_verdict(folder, case, sent, outcomes)
+  if deadline.overrun() is some(overrun) {
+    Messages.add("bundle: finished {overrun} after the deadline")
+  }
+
+  answer
+}
+
+fn convert(
+  documents: [Document],
+  lines_per_page: Int,
+  options: Build,
+  deadline: Deadline,
+) -> Map<Text, Outcome> {
+  with Converter = StandIn {} {
     conversion.convert_all(
-      waiting,
-      case.appeal.lines_per_page,
+      documents,
+      lines_per_page,
       options.converters else tasks.unlimited,
       options.attempt_limit else forever,
-      deadline.time_for_converters(time_left) - (Clock.monotonic() - start),
+      deadline.time_until_cutoff(),
       (document, outcome) => note_outcome(document, outcome),
     )
   }
+}
 
-  for id, outcome in take new_outcomes { outcomes[id] = outcome }
+fn note_outcome(document: Document, outcome: Outcome) {
+  Messages.add(match outcome {
+    :converted(pages) => "{document.id}: {pages.size.with_noun("page", "pages")}"
+    :failed(failure) => "{document.id}: {failure.reason}"
+  })
+}
 
-  answer = match verdict.decide(case, sent, outcomes) {
+// Decides whether the bundle is ready, and replaces the draft accordingly.
+fn save_verdict(
+  folder: CaseFolder,
+  case: Case,
+  sent: Edition?,
+  outcomes: Map<Text, Outcome>,
+) -> Answer {
+  proved require if sent is some(last) { last.is_sound() }
+
+  match verdict.decide(case, sent, outcomes) {
     :ready(settled) => {
       filing_list = report.filing_list(case, sent, settled, outcomes)
       folder.save_ready(settled.edition, filing_list, case, outcomes)
@@ -161,20 +190,6 @@ fn build(path: Path, options: Build) -> Answer {
       Answer { exit_code: exit_not_ready, text: explanation }
     }
   }
-
-  overrun = Clock.monotonic() - start - time_left
-  if overrun > 0s {
-    Messages.add("bundle: finished {overrun} after the deadline")
-  }
-
-  answer
-}
-
-fn note_outcome(document: Document, outcome: Outcome) {
-  Messages.add(match outcome {
-    :converted(pages) => "{document.id}: {pages.size.with_noun("page", "pages")}"
-    :failed(failure) => "{document.id}: {failure.reason}"
-  })
 }
 
 fn send(path: Path) -> Answer {
@@ -202,7 +217,7 @@ fn send(path: Path) -> Answer {
 
 fn refuse_to_send(why: Str) -> Answer {
   Messages.add("bundle: not sent: {why}")
-  Answer { exit_code: exit_not_ready }
+  Answer { exit_code: exit_not_sent }
 }
 
 fn announce_sent(edition: Int) -> Answer {
