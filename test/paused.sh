@@ -1,11 +1,6 @@
 #!/bin/sh
 # Runs the built program while nobody reads what it prints, as in a terminal that's paused.
-set -eu
-
-fail() {
-  echo "$1: $(cat out)"
-  exit 1
-}
+. "$(dirname "$0")/helpers.sh"
 
 # Runs the program with both outputs in a full pipe, which isn't read until the command $1 succeeds.
 # Then it saves what was printed in the file out, and checks that the exit code is 0.
@@ -29,22 +24,18 @@ run_paused_until() {
   [ "$(cat code)" = 0 ] || fail "$*: the exit code was $(cat code)"
 }
 
-expect_text() {
-  grep -qF -- "$1" out || fail "expected '$1'"
-}
-
 mkdir case
-cp "$(dirname "$0")/../example/case.json" case/
+cp "$example" case/
 run_paused_until 'test -e case/draft/bundle.txt' build case --deadline 3s
-expect_text 'READY: 13 pages, 1 gap.'
-expect_text 'claim-form: 3 pages'
+expect_text out 'READY: 13 pages, 1 gap.'
+expect_text out 'claim-form: 3 pages'
 
 # A run that's waiting to print doesn't keep the folder from the next one.
 rm -r case/draft
 run_paused_until 'test -e case/draft && "$PROGRAM" send case' \
   build case --deadline 1m --attempt-limit 1s
 run_paused_until 'sleep 1 && "$PROGRAM" build case --deadline 1m --attempt-limit 1ms' send case
-expect_text 'Edition 1 is fixed.'
+expect_text out 'Edition 1 is fixed.'
 
 # A build has more to say of a damaged draft, a caseworker's file and a send that was stopped. And
 # Stet's runtime would speak up if it followed a link out of the folder.
@@ -53,14 +44,14 @@ echo damaged > case/draft/kept-pages.json
 echo mine > case/draft/notes.txt
 run_paused_until 'grep -q by_id case/draft/kept-pages.json' \
   build case --deadline 1m --attempt-limit 1ms
-expect_text 'not using the last draft'
-expect_text 'moved draft/notes.txt'
+expect_text out 'not using the last draft'
+expect_text out 'moved draft/notes.txt'
 
 rm -r case/draft
 mv case/sent-1 case/draft
 run_paused_until 'test -e case/draft/nothing-to-file.txt' \
   build case --deadline 1m --attempt-limit 1ms
-expect_text 'an earlier send fixed edition 1'
+expect_text out 'an earlier send fixed edition 1'
 
 mkdir many
 awk 'BEGIN {
@@ -72,5 +63,5 @@ awk 'BEGIN {
   print "]}"
 }' > many/case.json
 run_paused_until 'test -e many/draft/bundle.txt' build many --deadline 10s
-expect_text ' pages, 0 gaps.'
+expect_text out ' pages, 0 gaps.'
 test "$(grep -c '^medical-record-.*: 1 page$' out)" = 2000

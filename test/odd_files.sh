@@ -1,19 +1,9 @@
 #!/bin/sh
-# Puts a named pipe that nothing writes to, or another odd thing, in place of each of a case's files.
-set -eu
+# Puts a folder, a link or a named pipe that nothing writes to in place of each of a case's files.
+. "$(dirname "$0")/helpers.sh"
 
-fail() {
-  echo "$what: $1: $(cat out err)"
-  exit 1
-}
-
-# Runs build or send on case/, and checks its exit code. That's 124 if it had to be stopped.
-expect_exit() {
-  code=0
-  if [ "$2" = build ]; then options='--deadline 10s'; else options=; fi
-  timeout 20 "$PROGRAM" "$2" case $options > out 2> err || code=$?
-  [ "$code" = "$1" ] || fail "expected $2 to exit with $1, but got $code"
-}
+build='build case --deadline 10s'
+send='send case'
 
 # Lists a document for each argument.
 write_case() {
@@ -40,29 +30,27 @@ start_from() {
 
 # The build has to reuse the last draft's conversion of b, unless this is where that was kept.
 expect_set_aside() {
-  expect_exit 0 build
+  expect_exit 0 $build
   [ -e "case/set-aside-1/${1#draft/}" ] || fail "it wasn't set aside"
   [ "$1" = draft/edition.json ] || ! grep -q '^b: ' err || fail 'b was converted again'
 }
 
-# The run has to stop, and leave all the names in the folder as they were.
+# The command line $1 has to stop, name the file $2 and change nothing.
 expect_named() {
-  names=$(ls -iR case)
-  expect_exit 2 "$1"
-  grep -qF "$2" err || fail "$1 didn't name it"
-  [ "$(ls -iR case)" = "$names" ] || fail "$1 changed the folder"
+  expect_unchanged case expect_exit 2 $1
+  expect_text err "$2"
 }
 
 what='setting up'
 mkdir case
 write_case a
-expect_exit 0 build
-expect_exit 0 send
+expect_exit 0 $build
+expect_exit 0 $send
 cp -R case sent
 
 # The second edition is ready to send.
 write_case a b
-expect_exit 0 build
+expect_exit 0 $build
 mv case drafted
 
 # Its send was stopped before it had marked the draft.
@@ -78,27 +66,27 @@ for kind in pipe folder link; do
   for file in $(cd drafted && echo *.json */*) draft/kept-pages.json draft/nothing-to-file.txt; do
     start_from drafted $file
     case $file in
-      draft/*) expect_set_aside $file; expect_exit 0 send ;;
-      case.json | last-sent.json | sent-1/edition.json) expect_named build $file ;;
-      *) expect_exit 0 build ;;
+      draft/*) expect_set_aside $file; expect_exit 0 $send ;;
+      case.json | last-sent.json | sent-1/edition.json) expect_named "$build" $file ;;
+      *) expect_exit 0 $build ;;
     esac
 
     start_from drafted $file
     case $file in
-      draft/kept-pages.json | draft/nothing-to-file.txt) expect_exit 0 send ;;
-      draft/* | case.json | last-sent.json | sent-1/edition.json) expect_named send $file ;;
-      *) expect_exit 0 send ;;
+      draft/kept-pages.json | draft/nothing-to-file.txt) expect_exit 0 $send ;;
+      draft/* | case.json | last-sent.json | sent-1/edition.json) expect_named "$send" $file ;;
+      *) expect_exit 0 $send ;;
     esac
   done
 
   start_from sent sent-1/bundle.txt
-  expect_named send sent-1/bundle.txt
+  expect_named "$send" sent-1/bundle.txt
 
   start_from stopped draft/edition-status.txt
-  expect_named send draft/edition-status.txt
+  expect_named "$send" draft/edition-status.txt
   expect_set_aside draft/edition-status.txt
   grep -q 'Edition 2 is fixed' case/sent-2/edition-status.txt || fail "the send wasn't finished"
 
   start_from renamed posted/edition-status.txt
-  expect_named build posted/edition-status.txt
+  expect_named "$build" posted/edition-status.txt
 done
