@@ -20,12 +20,12 @@ None.
 ## Other rules
 
 ### Converting
-- The converters are stopped a tenth of the time before the deadline, or 10 s before it if that's later, and nothing is kept back for sending and filing. A build ends sooner if they've all finished. One that runs late says so, and keeps its verdict. Waiting to print doesn't count.
+- The converters are stopped a tenth of the time before the deadline, or 10 s before it if that's later. A build ends sooner if they've all finished. One that runs late says so, and keeps its verdict. Waiting to print doesn't count.
 - A converter that crashes gets three attempts in all. A rejection, or an attempt that's stopped at the limit, isn't tried again in that build. Each attempt gets the whole limit, however long it waited to start. If the cutoff comes before the limit, that's the reason given.
 - A conversion is reused, whatever the `stand_in` now says, while its document stays in case.json with the same text and page length. Damaged pages are converted again, all of them if their file can't be read, and never stop a build. An interrupted build may lose its own conversions, but no earlier ones.
 
 ### Mistakes
-- These exit with 2 and leave the draft alone: a deadline that has passed, an attempt limit that isn't a length of time above zero, and a mistake in case.json.
+- These exit with 2 and leave the draft alone: a deadline that has passed, an attempt limit that isn't a length of time above zero, and a mistake in case.json. The message names what's wrong.
 - These are mistakes in case.json: a citation of an unknown id, a brace that isn't part of a citation, a control character other than a line break (LF or CR LF), and a `case_number` that's empty or a JSON number, though `null` means none.
 - So are an ordinary citation of a document that's withdrawn or named in any `replaces`, a `replaces` that names an unknown id or goes in a circle, two replacements of one document, and a document that's both withdrawn and named in a `replaces`.
 - A citation past a document's last page makes the bundle not ready.

@@ -2,7 +2,8 @@
 set -eu
 
 top=$PWD
-example="$(cd "$(dirname "$0")/.." && pwd)/example/case.json"
+project=$(cd "$(dirname "$0")/.." && pwd)
+example="$project/example/case.json"
 
 # A script may set this to say what it's trying.
 what=
