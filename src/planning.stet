@@ -210,7 +210,7 @@ fn new_exhibits(case: Case, sent: Edition?, outcomes: Map<Text, Outcome>) -> Lis
 
     if not is_awaited(document, sent) { continue }
     content = content_of(document, outcome_of(document, outcomes), case.appeal.case_number)
-    if was_sent(content.part, sent) { continue }
+    if content.part is :gap(_) and was_sent(content.part, sent) { continue }
 
     follows = part_to_follow(document, case.appeal.documents[..at], sent, outcomes)
     exhibits.push(Exhibit { content, follows })
